@@ -1,0 +1,15 @@
+# Notes
+
+## Open questions about the spec
+- **What does a center mean for Mercator and the conic?** Here their axis stays on the poles, so north is up, as on a chart. The center sets the middle meridian, the origin and the latitude where the scale is true. They aren't turned into oblique projections.
+- **Is a pole a singularity of the conic?** Here it is, since the conic stretches a pole into an arc. So neither Mercator nor the conic can be centered on a pole.
+- **What path does an edge take?** Here it's the shorter arc of the great circle, and not a rhumb line or a parallel.
+- **What makes one projection rank above another?** Here it's showing more of the places, and then distorting them less.
+
+## Rules that must always hold
+1. If I project a visible point and invert it, I get my point back, within the stated tolerance.
+2. A point on the hidden side or at a singularity gets a reason and no coordinates. Every other point gets finite coordinates.
+3. Every visible vertex of my line is in the result, once, in its original order.
+4. What's drawn follows my line to within the tolerance that I asked for. It never jumps across the seam, the hidden side or a singularity, and no visible stretch is left out.
+5. The stretch that's reported for a place is the stretch that the map really has there.
+6. A ranking has each candidate once, and a projection never wins by leaving out the places that it would distort.
