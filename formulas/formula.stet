@@ -1,0 +1,80 @@
+// One face for all the projections. It works on a globe that's turned so that the center is at
+// longitude 0.
+
+import ../geometry/point { Point }
+import ../geometry/vector { Vector }
+import ./azimuthal { Orthographic, Stereographic }
+
+// These are in degrees. The package's main module describes them.
+pub const round_trip_tolerance = 1e-5
+pub const singular_radius = 1e-3
+
+// Why a place has no coordinates on a map.
+pub type Obstacle = hidden_side | singularity
+
+pub Obstacle is Shown {
+  fn text(self) -> Text {
+    match self {
+      :hidden_side => "the place is on the hidden side of the globe"
+      :singularity => "the place is at a singularity of the projection"
+    }
+  }
+}
+
+// Why a point of a map has no position on the globe.
+pub type InverseError = off_map | singularity
+
+pub InverseError is Shown {
+  fn text(self) -> Text {
+    match self {
+      :off_map => "the point isn't on the map"
+      :singularity => "the point is at a singularity of the projection"
+    }
+  }
+}
+
+pub type Formula = stereographic(Stereographic) | orthographic(Orthographic)
+
+// Returns none for a place that's visible.
+pub fn Formula.obstacle(self, place: Vector) -> Obstacle? {
+  if self is :orthographic(map) and map.hides(place) { return :hidden_side }
+  if @distance_to_singularity(place) < singular_radius.to_radians() { return :singularity }
+  none
+}
+
+// The singularity that's nearest to a place, if the projection has any.
+pub fn Formula.nearest_singularity(self, _place: Vector) -> Vector? {
+  match self {
+    :stereographic(map) => map.far_point()
+    :orthographic(_) => none
+  }
+}
+
+pub fn Formula.distance_to_singularity(self, place: Vector) -> F64 {
+  singularity = @nearest_singularity(place) else return F64.infinity()
+  place.distance_to(singularity)
+}
+
+// The place has to be visible, or within rounding of one that is.
+pub fn Formula.forward(self, place: Vector) -> Point {
+  match self {
+    :stereographic(map) => map.forward(place)
+    :orthographic(map) => map.forward(place)
+  }
+}
+
+pub fn Formula.inverse(self, point: Point) -> Vector fails InverseError {
+  if not (point.x.is_finite() and point.y.is_finite()) { fail :off_map }
+
+  found: Vector? = match self {
+    :stereographic(map) => map.inverse(point)
+    :orthographic(map) => map.inverse(point)
+  }
+
+  place = found else fail :off_map
+
+  // This radius is a little smaller, so that a place that's only just visible still comes back.
+  radius = singular_radius - round_trip_tolerance
+  if @distance_to_singularity(place) < radius.to_radians() { fail :singularity }
+  place
+}

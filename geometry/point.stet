@@ -1,0 +1,7 @@
+// Places on a map.
+
+// A map's center is at (0, 0), where x grows to the east and y to the north. The unit is the
+// sphere's radius, so multiply by 6,371 for kilometers on the Earth.
+pub data Point { x: F64, y: F64 }
+
+pub fn Point.squared_length(self) -> F64 { @x * @x + @y * @y }

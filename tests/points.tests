@@ -1,0 +1,84 @@
+import projections { Kind, Obstacle, Point, Position, Projection, round_trip_tolerance }
+import random
+import ./globe { any_projection, awkward_position, between, degrees_between, gap }
+
+// These are worked examples from Snyder's "Map Projections: A Working Manual", appendix A.
+test "the stereographic matches Snyder's example" {
+  map = Projection(:stereographic, Position(-100.0, 40.0))
+  expect gap(map.project(Position(-75.0, 30.0)), Point { x: 0.3807224, y: -0.1263802 }) < 1e-7
+}
+
+test "the orthographic matches Snyder's example" {
+  map = Projection(:orthographic, Position(-100.0, 40.0))
+  expect gap(map.project(Position(-110.0, 30.0)), Point { x: -0.1503837, y: -0.1651911 }) < 1e-7
+}
+
+test "the center is at the origin" (seed: u32) {
+  var rng = random.new(seed)
+  map = any_projection(edit rng, each(Kind.all))
+  expect gap(map.project(map.center), Point { x: 0.0, y: 0.0 }) < 1e-15
+}
+
+test "the horizon is visible, and what's beyond it isn't" {
+  map = Projection(:orthographic, Position(10.1, 0.0))
+  expect gap(map.project(Position(100.1, 0.0)), Point { x: 1.0, y: 0.0 }) < 1e-15
+  expect map.project(Position(-79.9, each(-90.0, 0.0, 33.0, 90.0))) succeeds
+  expect map.project(Position(100.100001, 0.0)) fails :hidden_side
+}
+
+test "the stereographic's far point is a singularity" {
+  map = Projection(:stereographic, Position(30.0, 45.0))
+  expect map.project(Position(-150.0, -45.0)) fails :singularity
+  expect map.invert(Point { x: each(1e6, F64.max_value()), y: 0.0 }) fails :singularity
+}
+
+test "a point that's off the map has no position" {
+  center = Position(0.0, 30.0)
+  expect Projection(:orthographic, center).invert(Point { x: 0.8, y: 0.61 }) fails :off_map
+
+  map = Projection(each(Kind.all), center)
+  expect map.invert(Point { x: F64.nan(), y: 0.0 }) fails :off_map
+  expect map.invert(Point { x: 0.0, y: F64.infinity() }) fails :off_map
+}
+
+// How many degrees a position is inside the visible part of the globe, and what lies outside that.
+fn clearance(map: Projection, position: Position) -> (F64, Obstacle) {
+  from_center = degrees_between(map.center, position)
+  match map.kind {
+    :stereographic => (179.999 - from_center, :singularity)
+    :orthographic => (90.0 - from_center, :hidden_side)
+  }
+}
+
+test "a position gets either a reason, or coordinates that lead back to it" (seed: u32) {
+  var rng = random.new(seed)
+  map = any_projection(edit rng, each(Kind.all))
+  for _ in 0..100 {
+    position = awkward_position(edit rng, map.center)
+    (degrees, reason) = clearance(map, position)
+    point = map.project(position) catch obstacle {
+      expect degrees < 1e-11 and obstacle == reason and map.obstacle(position) == reason
+      continue
+    }
+
+    expect degrees > -1e-11 and point.x.is_finite() and point.y.is_finite()
+
+    error = degrees_between(map.invert(point), position)
+    expect error <= if degrees > 1.0 { 1e-9 } else { round_trip_tolerance }
+  }
+}
+
+test "a point that inverts is where its position is drawn" (seed: u32) {
+  var rng = random.new(seed)
+  map = any_projection(edit rng, each(Kind.all))
+  for _ in 0..100 {
+    point = Point { x: between(edit rng, -4.0, 4.0), y: between(edit rng, -4.0, 4.0) }
+    position = map.invert(point) catch _ { continue }
+    if map.obstacle(position) is none { expect gap(map.project(position), point) < 1e-8 }
+  }
+}
+
+test "no point makes the inverse panic" (seed: u32, point: Point) {
+  var rng = random.new(seed)
+  _ = any_projection(edit rng, each(Kind.all)).invert(point) catch _ { return }
+}
