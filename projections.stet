@@ -4,6 +4,7 @@ pub module
 
 import ./formulas/azimuthal { Orthographic, Stereographic }
 import ./formulas/formula as formulas { Formula }
+import ./formulas/mercator { Mercator }
 import ./geometry/point as points
 import ./geometry/position as positions { from_vector, to_vector }
 import ./geometry/vector { Vector }
@@ -22,18 +23,31 @@ pub const round_trip_tolerance = formulas.round_trip_tolerance
 // meters on the Earth. Any closer, rounding would swamp the coordinates.
 pub const singular_radius = formulas.singular_radius
 
-pub type Kind = stereographic | orthographic
+pub type Kind = mercator | stereographic | orthographic
+
+pub type SetupError = center_at_pole
+
+pub SetupError is Shown {
+  fn text(self) -> Text {
+    match self {
+      :center_at_pole => "this projection can't be centered on a pole, which is a singularity"
+    }
+  }
+}
 
 pub type Projection { pub readonly kind: Kind, pub readonly center: Position, formula: Formula }
 
-// The center is drawn at (0, 0), with no distortion.
-pub fn Projection.new(kind: Kind, center: Position) -> Projection {
+// The center is drawn at (0, 0), with no distortion. Mercator keeps north up, and can't be
+// centered on a pole.
+pub fn Projection.new(kind: Kind, center: Position) -> Projection fails SetupError {
   middle = Vector.at(0.0, center.latitude)
   formula: Formula = match kind {
+    :mercator => :mercator(Mercator(middle))
     :stereographic => :stereographic(Stereographic { center: middle })
     :orthographic => :orthographic(Orthographic { center: middle })
   }
 
+  if formula.obstacle(middle) is not none { fail :center_at_pole }
   Projection { kind, center, formula }
 }
 

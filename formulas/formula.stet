@@ -2,8 +2,9 @@
 // longitude 0.
 
 import ../geometry/point { Point }
-import ../geometry/vector { Vector }
+import ../geometry/vector { Vector, north_pole, south_pole }
 import ./azimuthal { Orthographic, Stereographic }
+import ./mercator { Mercator }
 
 // These are in degrees. The package's main module describes them.
 pub const round_trip_tolerance = 1e-5
@@ -33,7 +34,7 @@ pub InverseError is Shown {
   }
 }
 
-pub type Formula = stereographic(Stereographic) | orthographic(Orthographic)
+pub type Formula = mercator(Mercator) | stereographic(Stereographic) | orthographic(Orthographic)
 
 // Returns none for a place that's visible.
 pub fn Formula.obstacle(self, place: Vector) -> Obstacle? {
@@ -43,8 +44,9 @@ pub fn Formula.obstacle(self, place: Vector) -> Obstacle? {
 }
 
 // The singularity that's nearest to a place, if the projection has any.
-pub fn Formula.nearest_singularity(self, _place: Vector) -> Vector? {
+pub fn Formula.nearest_singularity(self, place: Vector) -> Vector? {
   match self {
+    :mercator(_) => if place.z > 0.0 { north_pole } else { south_pole }
     :stereographic(map) => map.far_point()
     :orthographic(_) => none
   }
@@ -58,6 +60,7 @@ pub fn Formula.distance_to_singularity(self, place: Vector) -> F64 {
 // The place has to be visible, or within rounding of one that is.
 pub fn Formula.forward(self, place: Vector) -> Point {
   match self {
+    :mercator(map) => map.forward(place)
     :stereographic(map) => map.forward(place)
     :orthographic(map) => map.forward(place)
   }
@@ -67,6 +70,7 @@ pub fn Formula.inverse(self, point: Point) -> Vector fails InverseError {
   if not (point.x.is_finite() and point.y.is_finite()) { fail :off_map }
 
   found: Vector? = match self {
+    :mercator(map) => map.inverse(point)
     :stereographic(map) => map.inverse(point)
     :orthographic(map) => map.inverse(point)
   }

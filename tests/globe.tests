@@ -47,7 +47,9 @@ pub fn awkward_position(edit rng: random.Rng, center: Position) -> Position {
 }
 
 pub fn any_projection(edit rng: random.Rng, kind: Kind) -> Projection {
-  Projection(kind, any_position(edit rng))
+  loop {
+    return Projection(kind, any_position(edit rng)) catch _ { continue }
+  }
 }
 
 pub type Xyz = [F64; 3]

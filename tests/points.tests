@@ -3,6 +3,11 @@ import random
 import ./globe { any_projection, awkward_position, between, degrees_between, gap }
 
 // These are worked examples from Snyder's "Map Projections: A Working Manual", appendix A.
+test "Mercator matches Snyder's example" {
+  map = Projection(:mercator, Position(-180.0, 0.0))
+  expect gap(map.project(Position(-75.0, 35.0)), Point { x: 1.8325957, y: 0.6528366 }) < 1e-7
+}
+
 test "the stereographic matches Snyder's example" {
   map = Projection(:stereographic, Position(-100.0, 40.0))
   expect gap(map.project(Position(-75.0, 30.0)), Point { x: 0.3807224, y: -0.1263802 }) < 1e-7
@@ -32,9 +37,30 @@ test "the stereographic's far point is a singularity" {
   expect map.invert(Point { x: each(1e6, F64.max_value()), y: 0.0 }) fails :singularity
 }
 
+test "Mercator's poles are singularities" {
+  map = Projection(:mercator, Position(30.0, 45.0))
+  expect map.project(Position(0.0, each(90.0, -90.0, 89.9995))) fails :singularity
+  expect map.invert(Point { x: 0.0, y: each(20.0, -1e300) }) fails :singularity
+}
+
+test "only the azimuthal projections can be centered on a pole" {
+  pole = Position(30.0, each(90.0, -90.0, 89.9995))
+  expect Projection(:mercator, pole) fails :center_at_pole
+  expect Projection(each(Kind.stereographic, Kind.orthographic), pole) succeeds
+}
+
+test "180 and -180 are opposite edges of the map" {
+  map = Projection(:mercator, Position(0.0, 0.0))
+  longitude = each(180.0, -180.0)
+  point = map.project(Position(longitude, 10.0))
+  expect point.x.is_near(longitude.to_radians(), 1e-15)
+  expect map.invert(point).longitude == longitude
+}
+
 test "a point that's off the map has no position" {
   center = Position(0.0, 30.0)
   expect Projection(:orthographic, center).invert(Point { x: 0.8, y: 0.61 }) fails :off_map
+  expect Projection(:mercator, center).invert(Point { x: 2.73, y: 0.0 }) fails :off_map
 
   map = Projection(each(Kind.all), center)
   expect map.invert(Point { x: F64.nan(), y: 0.0 }) fails :off_map
@@ -45,6 +71,7 @@ test "a point that's off the map has no position" {
 fn clearance(map: Projection, position: Position) -> (F64, Obstacle) {
   from_center = degrees_between(map.center, position)
   match map.kind {
+    :mercator => (89.999 - position.latitude.abs(), :singularity)
     :stereographic => (179.999 - from_center, :singularity)
     :orthographic => (90.0 - from_center, :hidden_side)
   }
