@@ -3,6 +3,7 @@
 pub module
 
 import ./formulas/azimuthal { Orthographic, Stereographic }
+import ./formulas/conic { Conic }
 import ./formulas/formula as formulas { Formula }
 import ./formulas/mercator { Mercator }
 import ./geometry/point as points
@@ -23,32 +24,52 @@ pub const round_trip_tolerance = formulas.round_trip_tolerance
 // meters on the Earth. Any closer, rounding would swamp the coordinates.
 pub const singular_radius = formulas.singular_radius
 
-pub type Kind = mercator | stereographic | orthographic
+// The conic is Albers's equal-area conic.
+pub type Kind = mercator | conic | stereographic | orthographic
 
-pub type SetupError = center_at_pole
+pub type SetupError = center_at_pole | bad_parallel(F64)
 
 pub SetupError is Shown {
   fn text(self) -> Text {
     match self {
       :center_at_pole => "this projection can't be centered on a pole, which is a singularity"
+      :bad_parallel(latitude) => "the standard parallel {latitude} isn't between the poles"
     }
   }
 }
 
 pub type Projection { pub readonly kind: Kind, pub readonly center: Position, formula: Formula }
 
-// The center is drawn at (0, 0), with no distortion. Mercator keeps north up, and can't be
-// centered on a pole.
+// The center is drawn at (0, 0), with no distortion. Mercator and the conic keep north up, and
+// can't be centered on a pole. This conic has one standard parallel, which is the center's.
 pub fn Projection.new(kind: Kind, center: Position) -> Projection fails SetupError {
   middle = Vector.at(0.0, center.latitude)
   formula: Formula = match kind {
     :mercator => :mercator(Mercator(middle))
+    :conic => :conic(Conic(middle, middle, middle))
     :stereographic => :stereographic(Stereographic { center: middle })
     :orthographic => :orthographic(Orthographic { center: middle })
   }
 
-  if formula.obstacle(middle) is not none { fail :center_at_pole }
-  Projection { kind, center, formula }
+  centered(kind, center, formula)
+}
+
+// An equal-area conic with no distortion along two standard parallels, given in degrees.
+pub fn Projection.conic(center: Position, first_parallel: F64, second_parallel: F64) -> Projection
+    fails SetupError {
+  for latitude in [first_parallel, second_parallel] {
+    if not (latitude.abs() <= 90.0 - singular_radius) { fail :bad_parallel(latitude) }
+  }
+
+  middle = Vector.at(0.0, center.latitude)
+  conic = Conic(middle, Vector.at(0.0, first_parallel), Vector.at(0.0, second_parallel))
+  centered(:conic, center, :conic(conic))
+}
+
+fn centered(kind: Kind, center: Position, formula: Formula) -> Projection fails SetupError {
+  projection = Projection { kind, center, formula }
+  if projection.obstacle(center) is not none { fail :center_at_pole }
+  projection
 }
 
 // Says why a position has no coordinates, or returns none if it's visible.

@@ -4,6 +4,7 @@
 import ../geometry/point { Point }
 import ../geometry/vector { Vector, north_pole, south_pole }
 import ./azimuthal { Orthographic, Stereographic }
+import ./conic { Conic }
 import ./mercator { Mercator }
 
 // These are in degrees. The package's main module describes them.
@@ -34,7 +35,11 @@ pub InverseError is Shown {
   }
 }
 
-pub type Formula = mercator(Mercator) | stereographic(Stereographic) | orthographic(Orthographic)
+pub type Formula =
+  | mercator(Mercator)
+  | conic(Conic)
+  | stereographic(Stereographic)
+  | orthographic(Orthographic)
 
 // Returns none for a place that's visible.
 pub fn Formula.obstacle(self, place: Vector) -> Obstacle? {
@@ -46,7 +51,7 @@ pub fn Formula.obstacle(self, place: Vector) -> Obstacle? {
 // The singularity that's nearest to a place, if the projection has any.
 pub fn Formula.nearest_singularity(self, place: Vector) -> Vector? {
   match self {
-    :mercator(_) => if place.z > 0.0 { north_pole } else { south_pole }
+    :mercator(_) | :conic(_) => if place.z > 0.0 { north_pole } else { south_pole }
     :stereographic(map) => map.far_point()
     :orthographic(_) => none
   }
@@ -61,6 +66,7 @@ pub fn Formula.distance_to_singularity(self, place: Vector) -> F64 {
 pub fn Formula.forward(self, place: Vector) -> Point {
   match self {
     :mercator(map) => map.forward(place)
+    :conic(map) => map.forward(place)
     :stereographic(map) => map.forward(place)
     :orthographic(map) => map.forward(place)
   }
@@ -71,6 +77,7 @@ pub fn Formula.inverse(self, point: Point) -> Vector fails InverseError {
 
   found: Vector? = match self {
     :mercator(map) => map.inverse(point)
+    :conic(map) => map.inverse(point)
     :stereographic(map) => map.inverse(point)
     :orthographic(map) => map.inverse(point)
   }

@@ -48,7 +48,13 @@ pub fn awkward_position(edit rng: random.Rng, center: Position) -> Position {
 
 pub fn any_projection(edit rng: random.Rng, kind: Kind) -> Projection {
   loop {
-    return Projection(kind, any_position(edit rng)) catch _ { continue }
+    center = any_position(edit rng)
+    if kind == :conic and rng.below(2) == 0 {
+      (first, second) = (any_position(edit rng).latitude, any_position(edit rng).latitude)
+      return Projection.conic(center, first, second) catch _ { continue }
+    }
+
+    return Projection(kind, center) catch _ { continue }
   }
 }
 

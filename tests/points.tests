@@ -8,6 +8,33 @@ test "Mercator matches Snyder's example" {
   expect gap(map.project(Position(-75.0, 35.0)), Point { x: 1.8325957, y: 0.6528366 }) < 1e-7
 }
 
+test "the conic matches Snyder's example, and its mirror image in the south" {
+  side = each(1.0, -1.0)
+  map = Projection.conic(Position(-96.0, 23.0 * side), 29.5 * side, 45.5 * side)
+  expected = Point { x: 0.2952720, y: 0.2416774 * side }
+  expect gap(map.project(Position(-75.0, 35.0 * side)), expected) < 1e-7
+}
+
+test "a conic on the equator is Lambert's equal-area cylinder" {
+  map = Projection(:conic, Position(0.0, each(0.0, 1e-13, -1e-13, 1e-320)))
+  point = map.project(Position(90.0, 30.0))
+  expect gap(point, Point { x: 90.0.to_radians(), y: 0.5 }) < 1e-13
+  expect degrees_between(map.invert(point), Position(90.0, 30.0)) < 1e-12
+}
+
+test "a conic's standard parallels have to be between the poles" {
+  (center, bad) = (Position(0.0, 40.0), each(90.0, -90.0, 100.0, F64.nan()))
+  expect Projection.conic(center, bad, 30.0) fails :bad_parallel(_)
+  expect Projection.conic(center, 30.0, bad) fails :bad_parallel(_)
+}
+
+test "a conic has nothing in its gap, or beyond its poles" {
+  // The tip of this cone is at y = 0.577. The poles are at y = 0.423 and y = -1.577.
+  map = Projection(:conic, Position(0.0, 60.0))
+  expect map.invert(Point { x: 0.0, y: each(0.42, -1.57) }) succeeds
+  expect map.invert(Point { x: 0.0, y: each(1.5, 0.43, -1.58) }) fails :off_map
+}
+
 test "the stereographic matches Snyder's example" {
   map = Projection(:stereographic, Position(-100.0, 40.0))
   expect gap(map.project(Position(-75.0, 30.0)), Point { x: 0.3807224, y: -0.1263802 }) < 1e-7
@@ -43,9 +70,16 @@ test "Mercator's poles are singularities" {
   expect map.invert(Point { x: 0.0, y: each(20.0, -1e300) }) fails :singularity
 }
 
+test "the conic's poles are singularities" {
+  map = Projection(:conic, Position(30.0, 0.0))
+  expect map.project(Position(0.0, each(90.0, -90.0, 89.9995))) fails :singularity
+  expect map.invert(Point { x: 2.0, y: each(1.0, -1.0) }) fails :singularity
+}
+
 test "only the azimuthal projections can be centered on a pole" {
   pole = Position(30.0, each(90.0, -90.0, 89.9995))
-  expect Projection(:mercator, pole) fails :center_at_pole
+  expect Projection(each(Kind.mercator, Kind.conic), pole) fails :center_at_pole
+  expect Projection.conic(pole, 60.0, 80.0) fails :center_at_pole
   expect Projection(each(Kind.stereographic, Kind.orthographic), pole) succeeds
 }
 
@@ -71,7 +105,7 @@ test "a point that's off the map has no position" {
 fn clearance(map: Projection, position: Position) -> (F64, Obstacle) {
   from_center = degrees_between(map.center, position)
   match map.kind {
-    :mercator => (89.999 - position.latitude.abs(), :singularity)
+    :mercator | :conic => (89.999 - position.latitude.abs(), :singularity)
     :stereographic => (179.999 - from_center, :singularity)
     :orthographic => (90.0 - from_center, :hidden_side)
   }
