@@ -4,6 +4,7 @@ pub module
 
 import ./formulas/azimuthal { Orthographic, Stereographic }
 import ./formulas/conic { Conic }
+import ./formulas/distortion as distortions
 import ./formulas/formula as formulas { Formula }
 import ./formulas/mercator { Mercator }
 import ./geometry/point as points
@@ -13,6 +14,7 @@ import ./geometry/vector { Vector }
 pub type Position = positions.Position
 pub type PositionError = positions.PositionError
 pub type Point = points.Point
+pub type Distortion = distortions.Distortion
 pub type Obstacle = formulas.Obstacle
 pub type InverseError = formulas.InverseError
 
@@ -89,6 +91,15 @@ pub fn Projection.project(self, position: Position) -> Point fails Obstacle {
 // Returns the position that's drawn at a point.
 pub fn Projection.invert(self, point: Point) -> Position fails InverseError {
   from_vector(@formula.inverse(point), @center.longitude)
+}
+
+// Returns how much the map stretches the neighborhood of a position.
+pub fn Projection.distortion(self, position: Position) -> Distortion fails Obstacle {
+  claim fails == (@obstacle(position) is not none)
+
+  place = @place_of(position)
+  if @formula.obstacle(place) is some(obstacle) { fail obstacle }
+  @formula.distortion(place)
 }
 
 fn Projection.place_of(self, position: Position) -> Vector {

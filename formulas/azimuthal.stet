@@ -3,6 +3,7 @@
 
 import ../geometry/point { Point }
 import ../geometry/vector { Vector }
+import ./distortion { Distortion, along_axes }
 
 // Rounding can put a place that's on the horizon this far beyond it, in radii.
 const horizon_slack = 1e-14
@@ -33,6 +34,11 @@ pub fn Stereographic.inverse(self, point: Point) -> Vector {
   View { east: point.x * shrink, north: point.y * shrink, up: 2.0 * shrink - 1.0 }.place(@center)
 }
 
+pub fn Stereographic.distortion(self, place: Vector) -> Distortion {
+  scale = @scale(place)
+  along_axes(scale, scale)
+}
+
 // This is the textbook's 2 / (1 + up), in a form that keeps its digits near the far point.
 fn Stereographic.scale(self, place: Vector) -> F64 {
   from_far_point = place.plus(@center)
@@ -55,4 +61,9 @@ pub fn Orthographic.inverse(self, point: Point) -> Vector? {
   if up_squared < -horizon_slack { return none }
 
   View { east: point.x, north: point.y, up: max(up_squared, 0.0).sqrt() }.place(@center)
+}
+
+pub fn Orthographic.distortion(self, place: Vector) -> Distortion {
+  up = place.dot(@center)
+  along_axes(1.0, if up > horizon_slack { up } else { 0.0 })
 }

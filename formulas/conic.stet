@@ -5,6 +5,7 @@
 
 import ../geometry/point { Point }
 import ../geometry/vector { Vector, north_pole, south_pole }
+import ./distortion { Distortion, along_axes }
 import ./seam { longitude_on_map }
 
 // Rounding can put the sine of a pole's latitude this far beyond 1.
@@ -53,6 +54,13 @@ pub fn Conic.inverse(self, point: Point) -> Vector? {
   }
 
   Vector.at(try longitude_on_map(radians), sine.clamp(-1.0, 1.0).asin().to_degrees())
+}
+
+pub fn Conic.distortion(self, place: Vector) -> Distortion {
+  scale = @ring(place) / place.cos_latitude()
+
+  // Rounding in the product mustn't make one conic seem truer in area than another.
+  Distortion { ..along_axes(scale, 1.0 / scale), area_scale: 1.0 }
 }
 
 // The length on the map of one radian of a place's parallel.

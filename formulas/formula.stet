@@ -5,6 +5,7 @@ import ../geometry/point { Point }
 import ../geometry/vector { Vector, north_pole, south_pole }
 import ./azimuthal { Orthographic, Stereographic }
 import ./conic { Conic }
+import ./distortion { Distortion }
 import ./mercator { Mercator }
 
 // These are in degrees. The package's main module describes them.
@@ -88,4 +89,14 @@ pub fn Formula.inverse(self, point: Point) -> Vector fails InverseError {
   radius = singular_radius - round_trip_tolerance
   if @distance_to_singularity(place) < radius.to_radians() { fail :singularity }
   place
+}
+
+// The place has to be visible.
+pub fn Formula.distortion(self, place: Vector) -> Distortion {
+  match self {
+    :mercator(map) => map.distortion(place)
+    :conic(map) => map.distortion(place)
+    :stereographic(map) => map.distortion(place)
+    :orthographic(map) => map.distortion(place)
+  }
 }

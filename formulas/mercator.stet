@@ -2,6 +2,7 @@
 
 import ../geometry/point { Point }
 import ../geometry/vector { Vector }
+import ./distortion { Distortion, along_axes }
 import ./seam { longitude_on_map }
 
 // `radius` is the cylinder's, and `center_height` is how far up a unit cylinder the center is.
@@ -21,6 +22,11 @@ pub fn Mercator.inverse(self, point: Point) -> Vector? {
   longitude = try longitude_on_map(point.x / @radius)
   latitude = (point.y / @radius + @center_height).sinh().atan()
   Vector.at(longitude, latitude.to_degrees())
+}
+
+pub fn Mercator.distortion(self, place: Vector) -> Distortion {
+  scale = @radius / place.cos_latitude()
+  along_axes(scale, scale)
 }
 
 fn height(place: Vector) -> F64 { (place.z / place.cos_latitude()).asinh() }
