@@ -10,6 +10,9 @@ import ./formulas/mercator { Mercator }
 import ./geometry/point as points
 import ./geometry/position as positions { from_vector, to_vector }
 import ./geometry/vector { Vector }
+import ./lines/clip
+import ./lines/edge { are_opposite, draw_edge }
+import ./lines/line as lines { Pen }
 
 pub type Position = positions.Position
 pub type PositionError = positions.PositionError
@@ -17,6 +20,11 @@ pub type Point = points.Point
 pub type Distortion = distortions.Distortion
 pub type Obstacle = formulas.Obstacle
 pub type InverseError = formulas.InverseError
+pub type Line = lines.Line
+pub type Vertex = lines.Vertex
+pub type Source = lines.Source
+pub type Omission = lines.Omission
+pub type Boundary = clip.Boundary
 
 // Projecting a visible position and inverting it gives one that's within this many degrees of it,
 // along the globe. That's about a meter on the Earth.
@@ -100,6 +108,40 @@ pub fn Projection.distortion(self, position: Position) -> Distortion fails Obsta
   place = @place_of(position)
   if @formula.obstacle(place) is some(obstacle) { fail obstacle }
   @formula.distortion(place)
+}
+
+// `opposite_ends` has the index of the edge's first position.
+pub type LineError = opposite_ends(Int)
+
+pub LineError is Shown {
+  fn text(self) -> Text {
+    match self {
+      :opposite_ends(index) => "position {index} and the next are opposite, so add one between them"
+    }
+  }
+}
+
+// Projects a line whose edges are the shorter arcs of great circles. It's cut into pieces at the
+// horizon, the seam and any singularity.
+pub fn Projection.project_line(self, positions: [Position]) -> Line fails LineError {
+  var pen = Pen(), omitted = List<Omission>(), previous: Vector? = none
+  for index, position in positions {
+    place = @place_of(position)
+    if previous is some(from) {
+      if are_opposite(from, place) { fail :opposite_ends(index - 1) }
+      draw_edge(edit pen, @formula, from, place)
+    }
+
+    if @formula.obstacle(place) is some(obstacle) {
+      omitted.push(Omission { index, obstacle })
+    } else {
+      pen.draw_to(Vertex { point: @formula.forward(place), source: :original(index) })
+    }
+
+    previous = place
+  }
+
+  Line { pieces: pen.into_pieces(), omitted }
 }
 
 fn Projection.place_of(self, position: Position) -> Vector {

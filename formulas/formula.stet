@@ -49,6 +49,15 @@ pub fn Formula.obstacle(self, place: Vector) -> Obstacle? {
   none
 }
 
+pub fn Formula.shows(self, place: Vector) -> Bool { @obstacle(place) is none }
+
+pub fn Formula.has_seam(self) -> Bool {
+  match self {
+    :mercator(_) | :conic(_) => true
+    :stereographic(_) | :orthographic(_) => false
+  }
+}
+
 // The singularity that's nearest to a place, if the projection has any.
 pub fn Formula.nearest_singularity(self, place: Vector) -> Vector? {
   match self {

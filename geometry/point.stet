@@ -5,3 +5,7 @@
 pub data Point { x: F64, y: F64 }
 
 pub fn Point.squared_length(self) -> F64 { @x * @x + @y * @y }
+
+pub fn Point.minus(self, other: Point) -> Point { Point { x: @x - other.x, y: @y - other.y } }
+
+pub fn Point.distance_to(self, other: Point) -> F64 { @minus(other).squared_length().sqrt() }

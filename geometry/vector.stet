@@ -39,7 +39,26 @@ pub fn Vector.times(self, factor: F64) -> Vector {
 
 pub fn Vector.dot(self, other: Vector) -> F64 { @x * other.x + @y * other.y + @z * other.z }
 
+pub fn Vector.cross(self, other: Vector) -> Vector {
+  Vector {
+    x: @y * other.z - @z * other.y,
+    y: @z * other.x - @x * other.z,
+    z: @x * other.y - @y * other.x,
+  }
+}
+
 pub fn Vector.length(self) -> F64 { @dot(self).sqrt() }
+
+// The vector mustn't be zero.
+pub fn Vector.unit(self) -> Vector { @times(1.0 / @length()) }
+
+// This is `unit` for a vector that may be zero.
+pub fn Vector.direction(self) -> Vector? {
+  if @length() > 0.0 { @unit() } else { none }
+}
+
+// The middle of the shorter arc between two places, which mustn't be opposite.
+pub fn Vector.halfway_to(self, other: Vector) -> Vector { @plus(other).unit() }
 
 // The length of the straight line through the globe. For places that are close together, it's the
 // angle between them in radians.

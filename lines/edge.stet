@@ -1,0 +1,38 @@
+// Draws what lies between two of a line's own vertices.
+
+import ../formulas/formula { Formula }
+import ../geometry/vector { Vector }
+import ./clip { Span }
+import ./line { Pen, Vertex }
+
+// A span that's shorter than this on the map is a vertex that was on the boundary already.
+const negligible_length = 1e-12
+
+// Two places count as opposite if they're within this many degrees of it. Any closer, rounding
+// would decide which way the edge between them goes.
+const opposite_slack = 1e-6
+
+pub fn are_opposite(from: Vector, to: Vector) -> Bool {
+  from.plus(to).length() < opposite_slack.to_radians()
+}
+
+// Draws everything but the edge's own two ends, which mustn't be opposite.
+pub fn draw_edge(edit pen: Pen, formula: Formula, from: Vector, to: Vector) {
+  for span in clip.spans(formula, from, to) { draw_span(edit pen, formula, span) }
+}
+
+fn draw_span(edit pen: Pen, formula: Formula, span: Span) {
+  (start, end) = (formula.forward(span.start.place), formula.forward(span.end.place))
+  is_cut = span.start.cut is not none or span.end.cut is not none
+  if is_cut and start.distance_to(end) < negligible_length { return pen.lift() }
+
+  if span.start.cut is some(boundary) {
+    pen.lift()
+    pen.draw_to(Vertex { point: start, source: :cut(boundary) })
+  }
+
+  if span.end.cut is some(boundary) {
+    pen.draw_to(Vertex { point: end, source: :cut(boundary) })
+    pen.lift()
+  }
+}
