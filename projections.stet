@@ -34,6 +34,12 @@ pub const round_trip_tolerance = formulas.round_trip_tolerance
 // meters on the Earth. Any closer, rounding would swamp the coordinates.
 pub const singular_radius = formulas.singular_radius
 
+// How far a drawn line may be from the true curve, in radii. The default is half a pixel on a globe
+// that's 1,000 pixels across. The finest is 6 millimeters on the Earth, and any finer would be lost
+// in rounding.
+pub const default_tolerance = 1e-3
+pub const finest_tolerance = 1e-9
+
 // The conic is Albers's equal-area conic.
 pub type Kind = mercator | conic | stereographic | orthographic
 
@@ -111,25 +117,33 @@ pub fn Projection.distortion(self, position: Position) -> Distortion fails Obsta
 }
 
 // `opposite_ends` has the index of the edge's first position.
-pub type LineError = opposite_ends(Int)
+pub type LineError = opposite_ends(Int) | bad_tolerance(F64)
 
 pub LineError is Shown {
   fn text(self) -> Text {
     match self {
       :opposite_ends(index) => "position {index} and the next are opposite, so add one between them"
+      :bad_tolerance(value) => "the tolerance {value} isn't at least {finest_tolerance}"
     }
   }
 }
 
 // Projects a line whose edges are the shorter arcs of great circles. It's cut into pieces at the
-// horizon, the seam and any singularity.
-pub fn Projection.project_line(self, positions: [Position]) -> Line fails LineError {
+// horizon, the seam and any singularity, and gets vertices wherever a straight segment would be
+// more than `tolerance` from its curve.
+pub fn Projection.project_line(
+  self,
+  positions: [Position],
+  tolerance: F64 = default_tolerance,
+) -> Line fails LineError {
+  if not (tolerance >= finest_tolerance) { fail :bad_tolerance(tolerance) }
+
   var pen = Pen(), omitted = List<Omission>(), previous: Vector? = none
   for index, position in positions {
     place = @place_of(position)
     if previous is some(from) {
       if are_opposite(from, place) { fail :opposite_ends(index - 1) }
-      draw_edge(edit pen, @formula, from, place)
+      draw_edge(edit pen, @formula, from, place, tolerance)
     }
 
     if @formula.obstacle(place) is some(obstacle) {

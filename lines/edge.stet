@@ -2,6 +2,7 @@
 
 import ../formulas/formula { Formula }
 import ../geometry/vector { Vector }
+import ./bend { Sample, draw_bends }
 import ./clip { Span }
 import ./line { Pen, Vertex }
 
@@ -17,22 +18,24 @@ pub fn are_opposite(from: Vector, to: Vector) -> Bool {
 }
 
 // Draws everything but the edge's own two ends, which mustn't be opposite.
-pub fn draw_edge(edit pen: Pen, formula: Formula, from: Vector, to: Vector) {
-  for span in clip.spans(formula, from, to) { draw_span(edit pen, formula, span) }
+pub fn draw_edge(edit pen: Pen, formula: Formula, from: Vector, to: Vector, tolerance: F64) {
+  for span in clip.spans(formula, from, to) { draw_span(edit pen, formula, span, tolerance) }
 }
 
-fn draw_span(edit pen: Pen, formula: Formula, span: Span) {
-  (start, end) = (formula.forward(span.start.place), formula.forward(span.end.place))
+fn draw_span(edit pen: Pen, formula: Formula, span: Span, tolerance: F64) {
+  (start, end) = (Sample(formula, span.start.place), Sample(formula, span.end.place))
   is_cut = span.start.cut is not none or span.end.cut is not none
-  if is_cut and start.distance_to(end) < negligible_length { return pen.lift() }
+  if is_cut and start.point.distance_to(end.point) < negligible_length { return pen.lift() }
 
   if span.start.cut is some(boundary) {
     pen.lift()
-    pen.draw_to(Vertex { point: start, source: :cut(boundary) })
+    pen.draw_to(Vertex { point: start.point, source: :cut(boundary) })
   }
 
+  draw_bends(edit pen, formula, start, end, tolerance)
+
   if span.end.cut is some(boundary) {
-    pen.draw_to(Vertex { point: end, source: :cut(boundary) })
+    pen.draw_to(Vertex { point: end.point, source: :cut(boundary) })
     pen.lift()
   }
 }

@@ -4,8 +4,9 @@ import ../formulas/formula { Obstacle }
 import ../geometry/point { Point }
 import ./clip { Boundary }
 
-// Where a vertex came from. An original has its index in the positions that were passed in.
-pub type Source = original(Int) | cut(Boundary)
+// Where a vertex came from. An original has its index in the positions that were passed in,
+// and a bend was added to follow a curve.
+pub type Source = original(Int) | bend | cut(Boundary)
 
 pub data Vertex { point: Point, source: Source }
 

@@ -7,12 +7,13 @@ fn draw(kind: Kind, coordinates: [(F64, F64)]) -> Line {
   Projection(kind, Position(0.0, 0.0)).project_line(positions)
 }
 
-// Lists each piece's vertices, as in "0 seam | seam 1".
+// Lists each piece's vertices, apart from its bends, as in "0 seam | seam 1".
 fn outline(line: Line) -> Text {
   pieces = line.pieces.map(piece => {
     piece
-      .map(vertex => match vertex.source {
+      .filter_map(vertex => match vertex.source {
         :original(index) => "{index}"
+        :bend => none
         :cut(boundary) => "{boundary.name}"
       })
       .join(" ")

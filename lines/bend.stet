@@ -1,0 +1,69 @@
+// Adds vertices to a span until straight segments follow its curve.
+//
+// The usual test, of the curve's middle alone, is fooled by an S, such as a route across Mercator's
+// equator, and by a hook near a singularity. So the curve is first divided into stretches that are
+// short enough to be near parabolas, and each of those has to lie along the segment.
+
+import ../formulas/formula { Formula }
+import ../geometry/point { Point }
+import ../geometry/vector { Vector }
+import ./line { Pen, Vertex }
+
+// A stretch is near a parabola if its length is at most this share of the globe's radius, and of
+// its distance from a singularity.
+const gentle_share = 0.25
+
+// The share of the tolerance that the parabolas may use. The rest covers their own error.
+const usable_share = 0.9
+
+// Far out on a stereographic map, rounding grows with the square of the distance from the center.
+// Adding vertices can't get below that, and trying would never end.
+const far_rounding = 1e-14
+
+// A place, and where it's drawn.
+pub data Sample { place: Vector, point: Point }
+
+pub fn Sample.new(formula: Formula, place: Vector) -> Sample {
+  Sample { place, point: formula.forward(place) }
+}
+
+// Draws the vertices that are needed between two samples, which have no boundary between them.
+pub fn draw_bends(edit pen: Pen, formula: Formula, start: Sample, end: Sample, tolerance: F64) {
+  middle = halfway(formula, start, end)
+  segment = Segment { start: start.point, end: end.point, tolerance }
+  if segment.follows(formula, start, middle) and segment.follows(formula, middle, end) { return }
+
+  // allow(may-not-terminate): each call halves the arc, and a short enough one is within the tolerance.
+  draw_bends(edit pen, formula, start, middle, tolerance)
+  pen.draw_to(Vertex { point: middle.point, source: :bend })
+  draw_bends(edit pen, formula, middle, end, tolerance)
+}
+
+fn halfway(formula: Formula, from: Sample, to: Sample) -> Sample {
+  Sample(formula, from.place.halfway_to(to.place))
+}
+
+data Segment { start: Point, end: Point, tolerance: F64 }
+
+// Whether the curve between two samples stays near the segment.
+fn Segment.follows(self, formula: Formula, from: Sample, to: Sample) -> Bool {
+  middle = halfway(formula, from, to)
+  room = min(formula.distance_to_singularity(middle.place), 1.0)
+  if from.place.distance_to(to.place) > gentle_share * room {
+    // allow(may-not-terminate): each call halves the arc, and a visible place always has some room.
+    return @follows(formula, from, middle) and @follows(formula, middle, to)
+  }
+
+  // A parabola lies inside the triangle of its two ends and the corner where their tangents meet.
+  corner = Point {
+    x: 2.0 * middle.point.x - (from.point.x + to.point.x) / 2.0,
+    y: 2.0 * middle.point.y - (from.point.y + to.point.y) / 2.0,
+  }
+
+  @is_near(from.point) and @is_near(corner) and @is_near(to.point)
+}
+
+fn Segment.is_near(self, point: Point) -> Bool {
+  allowed = max(usable_share * @tolerance, far_rounding * point.squared_length())
+  point.distance_to_segment(@start, @end) <= allowed
+}

@@ -1,0 +1,162 @@
+import projections { Kind, Line, Omission, Point, Position, Projection, Vertex }
+import random
+import ./globe { any_projection, awkward_position, between, degrees_between, travel }
+import ./tracing { Polylines, halfway, is_within, trace_edge }
+
+test "an edge that's drawn straight gets no new vertices" {
+  center = Position(0.0, 0.0)
+  map = Projection(each(Kind.all), center)
+  for (from, to) in [(center, Position(0.0, 85.0)), (Position(-80.0, 0.0), Position(85.0, 0.0))] {
+    expect map.project_line([from, to], tolerance: 1e-9).pieces.map(piece => piece.size) == [2]
+  }
+}
+
+test "a hundredth of the tolerance takes about ten times the vertices" {
+  map = Projection(each(Kind.all), Position(-40.0, 20.0))
+  route = [Position(-74.0, 40.7), Position(12.5, 41.9)]
+  coarse = map.project_line(route, tolerance: 1e-3).pieces[0].size
+  fine = map.project_line(route, tolerance: 1e-5).pieces[0].size
+  expect 5 <= coarse <= 33 and 5 * coarse <= fine <= 20 * coarse
+}
+
+test "an S is bent, though its middle is on the straight line" {
+  map = Projection(:mercator, Position(0.0, 0.0))
+  check_edge(map, Position(-60.0, -50.0), Position(60.0, 50.0), 1e-3)
+}
+
+test "hooks near both poles are bent, though most of the edge is straight" {
+  map = Projection(:mercator, Position(0.0, 0.0))
+  check_edge(map, Position(-20.0, -89.998), Position(20.0, 89.998), 0.1)
+}
+
+test "a hairpin on a very narrow conic is followed to its tip" {
+  map = Projection.conic(Position(0.0, 0.0), -89.9, 89.9)
+  check_edge(map, Position(-1.0, 45.0), Position(9.0, 44.65), 1e-3)
+}
+
+test "an edge may end where the seam meets a pole's singular cap" {
+  map = Projection(:conic, Position(-174.79275921925682, -60.284390121385485))
+  from = Position(5.207241556046878, -53.27546776091066)
+  check_edge(map, from, Position(5.207240780008777, 89.99900013572658), 0.6)
+}
+
+test "an edge whose ends are nearly opposite may run close to the seam" {
+  map = Projection(:conic, Position(0.000005691582789226374, 44.99620770553905))
+  check_edge(map, Position(-180.0, 80.0), Position(0.0, -80.00002053309082), 0.018)
+}
+
+test "an edge that just misses the far point is finished at the finest tolerance" {
+  set_time_limit(120s)
+  map = Projection(:stereographic, Position(0.0, 0.0))
+  line = map.project_line([Position(179.99, 0.0011), Position(-179.99, 0.0011)], tolerance: 1e-9)
+  expect line.pieces.size == 1 and line.pieces[0].size < 200_000
+}
+
+test "a tolerance that can't be met is refused" {
+  map = Projection(:mercator, Position(0.0, 0.0))
+  expect map.project_line([], each(0.0, -1.0, 9e-10, F64.nan())) fails :bad_tolerance(_)
+}
+
+test "an infinite tolerance only breaks a line" {
+  map = Projection(:mercator, Position(0.0, 0.0))
+  line = map.project_line([Position(100.0, 50.0), Position(-100.0, 50.0)], F64.infinity())
+  expect line.pieces.map(piece => piece.size) == [2, 2]
+}
+
+test "each vertex survives in order, or is omitted with its reason" (seed: u32) {
+  var rng = random.new(seed)
+  map = any_projection(edit rng, each(Kind.all))
+  var positions = List<Position>()
+  for _ in 0..12 {
+    next = awkward_position(edit rng, map.center)
+    if positions.last() is some(last) and degrees_between(last, next) > 179.99999 { continue }
+    positions.push(next)
+  }
+
+  var expected = List<Vertex>(), omitted = List<Omission>()
+  for index, position in positions {
+    point = map.project(position) catch obstacle {
+      omitted.push(Omission { index, obstacle })
+      continue
+    }
+
+    expected.push(Vertex { point, source: :original(index) })
+  }
+
+  line = map.project_line(positions, tolerance: 1.0)
+  vertices = line.pieces.flat_map(piece => piece)
+  expect vertices.filter(vertex => vertex.source is :original(_)) == expected
+  expect line.omitted == omitted
+  expect line.pieces.all(piece => not piece.is_empty())
+}
+
+test "what's drawn is the visible part of the edge, and nothing else" (seed: u32) {
+  set_time_limit(120s)
+  var rng = random.new(seed)
+  map = any_projection(edit rng, each(Kind.all))
+  (from, to) = awkward_edge(edit rng, map.center)
+  if degrees_between(from, to) > 179.99999 or runs_along_a_boundary(map, from, to) { return }
+
+  // A line that reaches far out gets a tolerance to match, or comparing it would take minutes.
+  var tolerance = 10.0.pow(between(edit rng, -4.0, 0.0))
+  for piece in drawn_points(map.project_line([from, to], 1.0)) {
+    for point in piece { tolerance = max(tolerance, 1e-4 * point.x.hypot(point.y)) }
+  }
+
+  check_edge(map, from, to, tolerance)
+}
+
+// Half of these edges pass through an awkward position, and the rest join two.
+fn awkward_edge(edit rng: random.Rng, center: Position) -> (Position, Position) {
+  position = awkward_position(edit rng, center)
+  if rng.below(2) == 0 { return (position, awkward_position(edit rng, center)) }
+
+  bearing = if rng.below(4) == 0 { 0.0 } else { between(edit rng, 0.0, 360.0) }
+  ahead = 89.0 * 10.0.pow(between(edit rng, -5.0, 0.0))
+  (travel(position, bearing, -between(edit rng, 0.0, 89.0)), travel(position, bearing, ahead))
+}
+
+// Whether an edge runs along the seam or the horizon, so that rounding decides which side of it
+// each of the model's positions is on. breaks.tests has such edges.
+fn runs_along_a_boundary(map: Projection, from: Position, to: Position) -> Bool {
+  [from, to].all(end => match map.kind {
+    :mercator | :conic => {
+      turn = (end.longitude - map.center.longitude).to_radians()
+      (turn.sin() * end.latitude.to_radians().cos()).abs() < 1e-9
+    }
+    :orthographic => degrees_between(map.center, end).is_near(90.0, 1e-7)
+    :stereographic => false
+  })
+}
+
+fn drawn_points(line: Line) -> Polylines {
+  line.pieces.map(piece => piece.map(vertex => vertex.point))
+}
+
+// A place on the seam is rightly drawn on either edge of the map. The margin is for the rounding in
+// the model, which is largest between ends that are nearly opposite.
+fn passes_near(map: Projection, polylines: Polylines, point: Point, distance: F64) -> Bool {
+  if is_within(polylines, point, distance) { return true }
+  if map.kind is :stereographic | :orthographic { return false }
+
+  position = map.invert(point) catch _ { return false }
+  seam = Position(map.center.longitude + 180.0, position.latitude)
+  degrees_between(position, seam) < 1e-7
+    and is_within(polylines, Point { ..point, x: -point.x }, distance)
+}
+
+// Expects that what's drawn is near the model everywhere, and the model is near what's drawn.
+fn check_edge(map: Projection, from: Position, to: Position, tolerance: F64) {
+  drawn = drawn_points(map.project_line([from, to], tolerance))
+  traced = trace_edge(map, from, to, tolerance / 50.0)
+  for run in traced {
+    for point in run { expect passes_near(map, drawn, point, tolerance) }
+  }
+
+  for piece in drawn {
+    for i, point in piece {
+      expect passes_near(map, traced, point, tolerance / 10.0)
+      expect passes_near(map, traced, halfway(piece[max(i - 1, 0)], point), tolerance)
+    }
+  }
+}
