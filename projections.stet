@@ -12,7 +12,7 @@ import ./geometry/position as positions { from_vector, to_vector }
 import ./geometry/vector { Vector }
 import ./lines/clip
 import ./lines/edge { are_opposite, draw_edge }
-import ./lines/line as lines { Pen }
+import ./lines/line as lines { Pen, originals_in }
 
 pub type Position = positions.Position
 pub type PositionError = positions.PositionError
@@ -136,12 +136,30 @@ pub fn Projection.project_line(
   positions: [Position],
   tolerance: F64 = default_tolerance,
 ) -> Line fails LineError {
+  claim if succeeds {
+    identical(originals_in(result.pieces), @visible_vertices(positions))
+  }
+
+  claim if succeeds { result.omitted == @omissions(positions) }
+  claim if succeeds {
+    every piece in result.pieces { piece.size > 0 }
+  }
+
+  claim succeeds
+    == (tolerance >= finest_tolerance and every i in 1..positions.size {
+      not are_opposite(@place_of(positions[i - 1]), @place_of(positions[i]))
+    })
+
   if not (tolerance >= finest_tolerance) { fail :bad_tolerance(tolerance) }
 
-  var pen = Pen(), omitted = List<Omission>(), previous: Vector? = none
+  var pen = Pen(), omitted = List<Omission>()
   for index, position in positions {
+    invariant identical(pen.originals(), @visible_vertices(positions[..index]))
+    invariant omitted == @omissions(positions[..index])
+
     place = @place_of(position)
-    if previous is some(from) {
+    if index > 0 {
+      from = @place_of(positions[index - 1])
       if are_opposite(from, place) { fail :opposite_ends(index - 1) }
       draw_edge(edit pen, @formula, from, place, tolerance)
     }
@@ -151,8 +169,6 @@ pub fn Projection.project_line(
     } else {
       pen.draw_to(Vertex { point: @formula.forward(place), source: :original(index) })
     }
-
-    previous = place
   }
 
   Line { pieces: pen.into_pieces(), omitted }
@@ -160,4 +176,22 @@ pub fn Projection.project_line(
 
 fn Projection.place_of(self, position: Position) -> Vector {
   to_vector(position, @center.longitude)
+}
+
+// Each visible position in order, with its index and the point that `project` gives it.
+spec fn Projection.visible_vertices(self, positions: [Position]) -> [Vertex] {
+  last = positions.last() else return []
+  index = positions.size - 1
+  before = @visible_vertices(positions[..index])
+  point = @project(last) catch _ { return before }
+  before + [Vertex { point, source: :original(index) }]
+}
+
+// Each of the other positions in order, with its index and its reason.
+spec fn Projection.omissions(self, positions: [Position]) -> [Omission] {
+  last = positions.last() else return []
+  index = positions.size - 1
+  before = @omissions(positions[..index])
+  obstacle = @obstacle(last) else return before
+  before + [Omission { index, obstacle }]
 }

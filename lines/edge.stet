@@ -19,10 +19,14 @@ pub fn are_opposite(from: Vector, to: Vector) -> Bool {
 
 // Draws everything but the edge's own two ends, which mustn't be opposite.
 pub fn draw_edge(edit pen: Pen, formula: Formula, from: Vector, to: Vector, tolerance: F64) {
+  claim identical(pen.originals(), (old pen).originals())
+
   for span in clip.spans(formula, from, to) { draw_span(edit pen, formula, span, tolerance) }
 }
 
 fn draw_span(edit pen: Pen, formula: Formula, span: Span, tolerance: F64) {
+  claim identical(pen.originals(), (old pen).originals())
+
   (start, end) = (Sample(formula, span.start.place), Sample(formula, span.end.place))
   is_cut = span.start.cut is not none or span.end.cut is not none
   if is_cut and start.point.distance_to(end.point) < negligible_length { return pen.lift() }
