@@ -2,6 +2,8 @@
 
 pub module
 
+part ranking
+
 import ./formulas/azimuthal { Orthographic, Stereographic }
 import ./formulas/conic { Conic }
 import ./formulas/distortion as distortions

@@ -1,0 +1,78 @@
+// Compares projections by how well they show a set of places.
+
+part of projections
+
+// What a map should keep true. `overall` weighs the stretch in every direction, so it covers both.
+pub type Goal = overall | area | angle
+
+// Each is a root mean square over the places that a projection shows, so 0 is perfect. A place on
+// the orthographic's horizon is squashed flat, which makes `overall` and `area` infinite.
+pub data Errors {
+  // Of the logarithms of the largest and smallest scales, which is the Airy-Kavrayskiy measure.
+  // 0.01 means that lengths are typically 1% off.
+  overall: F64,
+  // Of the logarithm of the area scale, so that doubling an area is as bad as halving it.
+  area: F64,
+  angle_degrees: F64,
+}
+
+// `errors` is none if the projection shows none of the places.
+pub data Rating { projection: Projection, omitted: List<Omission>, errors: Errors? }
+
+// Measures how well a projection shows some places.
+pub fn Projection.rate(self, places: [Position]) -> Rating {
+  claim identical(result.projection, self) and result.omitted == @omissions(places)
+
+  var omitted = List<Omission>(), lengths = 0.0, areas = 0.0, angles = 0.0
+  for index, place in places {
+    invariant omitted == @omissions(places[..index])
+
+    stretch = @distortion(place) catch obstacle {
+      omitted.push(Omission { index, obstacle })
+      continue
+    }
+
+    lengths += (stretch.max_scale.ln().powi(2) + stretch.min_scale.ln().powi(2)) / 2.0
+    areas += stretch.area_scale.ln().powi(2)
+    angles += stretch.angle_degrees.powi(2)
+  }
+
+  if omitted.size == places.size { return Rating { projection: self, omitted, errors: none } }
+
+  shown = F64(places.size - omitted.size)
+  errors = Errors {
+    overall: (lengths / shown).sqrt(),
+    area: (areas / shown).sqrt(),
+    angle_degrees: (angles / shown).sqrt(),
+  }
+
+  Rating { projection: self, omitted, errors }
+}
+
+// Rates your own projections, and returns the best first. One that omits fewer places always comes
+// first. Ties go by the goal's error, then the overall error, and then the order that you gave.
+pub fn rank_among(
+  candidates: [Projection],
+  places: [Position],
+  goal: Goal = :overall,
+) -> List<Rating> {
+  claim is_permutation(result, candidates.map(candidate => candidate.rate(places)))
+
+  // No projection wins by leaving places out.
+  claim every i in 1..result.size { result[i - 1].omitted.size <= result[i].omitted.size }
+
+  // Sorts are stable, so the first one settles the second's ties.
+  candidates
+    .map(candidate => candidate.rate(places))
+    .sorted_by(rating => (rating.error_in(goal), rating.error_in(:overall)))
+    .sorted_by(rating => rating.omitted.size)
+}
+
+fn Rating.error_in(self, goal: Goal) -> F64 {
+  errors = @errors else return F64.infinity()
+  match goal {
+    :overall => errors.overall
+    :area => errors.area
+    :angle => errors.angle_degrees
+  }
+}

@@ -1,0 +1,68 @@
+import projections { Goal, Kind, Omission, Position, Projection, Rating, rank_among }
+import random
+import ./globe { any_position, any_projection }
+
+fn kinds(ratings: [Rating]) -> List<Kind> { ratings.map(rating => rating.projection.kind) }
+
+fn all_centered_on(center: Position) -> List<Projection> {
+  Kind.all.map(kind => Projection(kind, center))
+}
+
+test "errors are root mean squares over the places that are shown" {
+  // At 60 degrees from the center, the orthographic halves lengths in one direction.
+  map = Projection(:orthographic, Position(0.0, 0.0))
+  rating = map.rate([Position(0.0, 0.0), Position(150.0, 0.0), Position(60.0, 0.0)])
+  errors = rating.errors else panic("two places are shown")
+  expect rating.omitted == [Omission { index: 1, obstacle: :hidden_side }]
+  expect errors.overall.is_near(0.34657359, 1e-8) and errors.area.is_near(0.49012907, 1e-8)
+  expect errors.angle_degrees.is_near(27.53646430, 1e-8)
+}
+
+test "a projection that shows no place has no errors" {
+  map = Projection(:orthographic, Position(0.0, 0.0))
+  expect map.rate([]).errors is none and map.rate([Position(180.0, 0.0)]).errors is none
+}
+
+test "the goal decides, and the overall error breaks a tie" {
+  candidates = all_centered_on(Position(0.0, 0.0))
+  along_a_meridian = [Position(0.0, -40.0), Position(0.0, 40.0)]
+  expect kinds(rank_among(candidates, along_a_meridian))[0] == :stereographic
+  expect kinds(rank_among(candidates, along_a_meridian, :area))[0] == :conic
+  expect kinds(rank_among(candidates, along_a_meridian, :angle))
+    == [:stereographic, :mercator, :orthographic, :conic]
+}
+
+test "a projection doesn't win by hiding a place" {
+  places = [Position(0.0, 0.0), Position(120.0, 60.0)]
+  ranked = rank_among(all_centered_on(places[0]), places, each(Goal.all))
+  expect ranked[3].projection.kind == :orthographic and ranked[3].errors?.overall == 0.0
+}
+
+test "a place on the horizon is infinitely distorted" {
+  ranked = rank_among(all_centered_on(Position(0.0, 0.0)), [Position(90.0, 50.0)])
+  expect ranked[3].projection.kind == :orthographic and ranked[3].errors?.overall == F64.infinity()
+}
+
+test "with nothing to choose by, the candidates keep their order" {
+  expect rank_among([], [Position(0.0, 0.0)]).is_empty()
+  expect kinds(rank_among(all_centered_on(Position(0.0, 0.0)), [])) == Kind.all
+}
+
+test "of two that show as many places, the less distorted comes first" (seed: u32, goal: Goal) {
+  var rng = random.new(seed), places = List<Position>(), candidates = List<Projection>()
+  for _ in 0..4 { places.push(any_position(edit rng)) }
+  for kind in Kind.all {
+    for _ in 0..3 { candidates.push(any_projection(edit rng, kind)) }
+  }
+
+  ranked = rank_among(candidates, places, goal)
+  for i in 1..ranked.size {
+    if ranked[i - 1].omitted.size < ranked[i].omitted.size { continue }
+    (some(better), some(worse)) = (ranked[i - 1].errors, ranked[i].errors) else continue
+    expect match goal {
+      :overall => better.overall <= worse.overall
+      :area => better.area <= worse.area
+      :angle => better.angle_degrees <= worse.angle_degrees
+    }
+  }
+}
