@@ -2,8 +2,9 @@
 
 pub module
 
-part ranking
+part fitting, ranking
 
+import math
 import ./formulas/azimuthal { Orthographic, Stereographic }
 import ./formulas/conic { Conic }
 import ./formulas/distortion as distortions

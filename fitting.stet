@@ -1,0 +1,75 @@
+// Chooses a center, and standard parallels, that suit a set of places.
+
+part of projections
+
+// There's nothing to fit a projection to.
+pub data NoPlaces {}
+
+pub NoPlaces is Shown {
+  fn text(self) -> Text { "at least one place is needed" }
+}
+
+// Fits one projection of each kind to the places, and returns the best first, as `rank_among` does.
+pub fn rank(places: [Position], goal: Goal = :overall) -> List<Rating> fails NoPlaces {
+  claim fails == places.is_empty()
+  claim if succeeds {
+    result.size == 4 and every kind: Kind { result.any(rating => rating.projection.kind == kind) }
+  }
+
+  rank_among(Kind.all.map(kind => Projection.fitted(kind, places)), places, goal)
+}
+
+// A projection that's centered on the places. It follows a mapmaker's rules of thumb, and doesn't
+// search for the least distortion.
+pub fn Projection.fitted(kind: Kind, places: [Position]) -> Projection fails NoPlaces {
+  claim fails == places.is_empty()
+  claim if succeeds { result.kind == kind }
+
+  if places.is_empty() { fail NoPlaces {} }
+
+  middle = center_of_mass(places)
+  match kind {
+    :mercator => Projection(kind, on_mean_parallel(middle, places))
+    :conic => {
+      (south, north) = standard_parallels(places)
+      Projection.conic(on_mean_parallel(middle, places), south, north)
+    }
+    :stereographic | :orthographic => Projection(kind, middle)
+  } catch _ {
+    panic("a fitted center and its parallels are clear of the poles")
+  }
+}
+
+// Averaging vectors, unlike longitudes, also works across the date line.
+fn center_of_mass(places: [Position]) -> Position {
+  var sum = Vector { x: 0.0, y: 0.0, z: 0.0 }
+  for place in places { sum = sum.plus(to_vector(place, 0.0)) }
+
+  // Places that balance each other have no middle, and only rounding would choose one.
+  if sum.length() < 1e-12 * F64(places.size) { places[0] } else { from_vector(sum, 0.0) }
+}
+
+// Mercator and the conic distort by latitude alone. So for a ring of places around a pole, they
+// belong on the ring, though its center of mass is the pole.
+fn on_mean_parallel(middle: Position, places: [Position]) -> Position {
+  mean = math.sum_of(places, place => place.latitude) / F64(places.size)
+  Position(middle.longitude, clear_of_poles(mean))
+}
+
+// The one-sixth rule puts each parallel that far in from an end of the range of latitudes.
+fn standard_parallels(places: [Position]) -> (F64, F64) {
+  var south = places[0].latitude, north = places[0].latitude
+  for place in places {
+    south = min(south, place.latitude)
+    north = max(north, place.latitude)
+  }
+
+  inset = (north - south) / 6.0
+  (clear_of_poles(south + inset), clear_of_poles(north - inset))
+}
+
+// Places at a pole still get a Mercator and a conic, whose ratings say that they're omitted.
+fn clear_of_poles(latitude: F64) -> F64 {
+  limit = 90.0 - 2.0 * singular_radius
+  latitude.clamp(-limit, limit)
+}
