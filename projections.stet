@@ -1,4 +1,5 @@
-// Map projections of a sphere.
+// Map projections of a sphere. A Projection draws positions and lines, inverts points, and says how
+// much it stretches each place. `rank` compares the projections for a set of places.
 
 pub module
 
@@ -139,6 +140,7 @@ pub fn Projection.project_line(
   positions: [Position],
   tolerance: F64 = default_tolerance,
 ) -> Line fails LineError {
+  // Every visible vertex survives, once and in order, and every other is listed with its reason.
   claim if succeeds {
     identical(originals_in(result.pieces), @visible_vertices(positions))
   }
@@ -148,6 +150,7 @@ pub fn Projection.project_line(
     every piece in result.pieces { piece.size > 0 }
   }
 
+  // A line is refused only for its tolerance, or for an edge that could go any way.
   claim succeeds
     == (tolerance >= finest_tolerance and every i in 1..positions.size {
       not are_opposite(@place_of(positions[i - 1]), @place_of(positions[i]))

@@ -106,6 +106,14 @@ test "what's drawn is the visible part of the edge, and nothing else" (seed: u32
   check_edge(map, from, to, tolerance)
 }
 
+test "a short edge meets a very fine tolerance" (seed: u32) {
+  var rng = random.new(seed)
+  map = Projection(each(Kind.all), Position(0.0, between(edit rng, -60.0, 60.0)))
+  from = travel(map.center, between(edit rng, 0.0, 360.0), between(edit rng, 0.0, 25.0))
+  to = travel(from, between(edit rng, 0.0, 360.0), between(edit rng, 0.0, 0.2))
+  check_edge(map, from, to, projections.finest_tolerance)
+}
+
 // Half of these edges pass through an awkward position, and the rest join two.
 fn awkward_edge(edit rng: random.Rng, center: Position) -> (Position, Position) {
   position = awkward_position(edit rng, center)
