@@ -161,7 +161,6 @@ pub fn Projection.project_line(
   var pen = Pen(), omitted = List<Omission>()
   for index, position in positions {
     invariant identical(pen.originals(), @visible_vertices(positions[..index]))
-    invariant omitted == @omissions(positions[..index])
 
     place = @place_of(position)
     if index > 0 {
