@@ -16,6 +16,20 @@ pub fn rank(places: [Position], goal: Goal = :overall) -> List<Rating> fails NoP
     result.size == 4 and every kind: Kind { result.any(rating => rating.projection.kind == kind) }
   }
 
+  // No projection wins by leaving places out, or by a goal other than the one that was asked for.
+  claim if succeeds {
+    every i in 1..result.size { result[i - 1].omitted.size <= result[i].omitted.size }
+  }
+
+  claim if succeeds { is_least_distorted_first(result, goal) }
+
+  // What's ranked is the fitted maps, as they show all of these places.
+  claim if succeeds {
+    every rating in result {
+      identical(rating, Projection.fitted(rating.projection.kind, places).rate(places))
+    }
+  }
+
   rank_among(Kind.all.map(kind => Projection.fitted(kind, places)), places, goal)
 }
 

@@ -22,6 +22,7 @@ pub data Rating { projection: Projection, omitted: List<Omission>, errors: Error
 // Measures how well a projection shows some places.
 pub fn Projection.rate(self, places: [Position]) -> Rating {
   claim identical(result.projection, self) and result.omitted == @omissions(places)
+  claim (result.errors is none) == (result.omitted.size == places.size)
 
   var omitted = List<Omission>(), lengths = 0.0, areas = 0.0, angles = 0.0
   for index, place in places {
@@ -60,6 +61,7 @@ pub fn rank_among(
 
   // No projection wins by leaving places out.
   claim every i in 1..result.size { result[i - 1].omitted.size <= result[i].omitted.size }
+  claim is_least_distorted_first(result, goal)
 
   // Sorts are stable, so the first one settles the second's ties.
   candidates
@@ -75,4 +77,32 @@ fn Rating.error_in(self, goal: Goal) -> F64 {
     :area => errors.area
     :angle => errors.angle_degrees
   }
+}
+
+// The claims about rankings are written in terms of these definitions.
+
+// Of any two that omit as many places, the later isn't the less distorted.
+spec fn is_least_distorted_first(ratings: [Rating], goal: Goal) -> Bool {
+  every later in 0..ratings.size {
+    every earlier in 0..later {
+      ratings[earlier].omitted.size != ratings[later].omitted.size
+        or not is_less_distorted(ratings[later], ratings[earlier], goal)
+    }
+  }
+}
+
+// This doesn't call `error_in`, so that a slip there can't change the claim too.
+spec fn is_less_distorted(rating: Rating, other: Rating, goal: Goal) -> Bool {
+  (some(mine), some(theirs)) = (rating.errors, other.errors) else return false
+
+  // A NaN has no place in an order. That no error is one is only tested.
+  if mine.overall.is_nan() { return false }
+
+  (my_error, their_error) = match goal {
+    :overall => (mine.overall, theirs.overall)
+    :area => (mine.area, theirs.area)
+    :angle => (mine.angle_degrees, theirs.angle_degrees)
+  }
+
+  my_error < their_error or (my_error == their_error and mine.overall < theirs.overall)
 }

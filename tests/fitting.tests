@@ -20,6 +20,25 @@ test "a band along the equator has its shapes best on Mercator" {
   expect rank(band, :angle)[0].projection.kind == :mercator
 }
 
+test "the goal decides which fitted map is first" {
+  chile = [Position(-70.3, -18.5), Position(-70.7, -33.4), Position(-70.9, -53.2)]
+  expect rank(chile, :area)[0].projection.kind == :conic
+  expect rank(chile, :overall)[0].projection.kind == :stereographic
+  expect rank(chile)[0].projection.kind == :stereographic
+}
+
+test "a fitted map doesn't win by leaving out the pole" {
+  antarctica = [Position(166.7, -77.8), Position(0.0, -90.0), Position(-68.1, -67.6)]
+  expect rank(antarctica, each(Goal.all)).map(rating => rating.omitted.size) == [0, 0, 1, 1]
+
+  ranked = rank(antarctica)
+  expect ranked.map(rating => rating.projection.kind)
+    == [:stereographic, :orthographic, :conic, :mercator]
+
+  // The conic is behind both azimuthals, though its error is the lowest.
+  expect ranked.find_min_by(rating => rating.errors?.overall else F64.infinity()) == 2
+}
+
 test "places on both sides of the date line are centered on it" {
   map = Projection.fitted(each(Kind.all), [Position(170.0, 0.0), Position(-170.0, 0.0)])
   expect degrees_between(map.center, Position(180.0, 0.0)) < 1e-12

@@ -48,6 +48,20 @@ test "with nothing to choose by, the candidates keep their order" {
   expect kinds(rank_among(all_centered_on(Position(0.0, 0.0)), [])) == Kind.all
 }
 
+test "candidates that tie keep their order" {
+  // None of these shows the pole. There are many, since a short list may be sorted another way.
+  longitudes = List.filled_by(30, i => F64(i * 7 % 30))
+  candidates = longitudes.map(longitude => Projection(:mercator, Position(longitude, 40.0)))
+  ranked = rank_among(candidates, [Position(0.0, 90.0)], each(Goal.all))
+  expect ranked.map(rating => rating.projection.center.longitude) == longitudes
+
+  // These two are mirror images of each other about the place.
+  side = each(1.0, -1.0)
+  mirrored = [side, -side].map(sign => Projection(:stereographic, Position(sign * 20.0, 0.0)))
+  tied = rank_among(mirrored, [Position(0.0, 30.0)], each(Goal.all))
+  expect tied[0].errors == tied[1].errors and tied[0].projection.center.longitude == side * 20.0
+}
+
 test "of two that show as many places, the less distorted comes first" (seed: u32, goal: Goal) {
   var rng = random.new(seed), places = List<Position>(), candidates = List<Projection>()
   for _ in 0..4 { places.push(any_position(edit rng)) }
