@@ -21,5 +21,5 @@
 - A conic that's made from a center alone has one standard parallel, the center's. On the equator it's Lambert's equal-area cylinder.
 - A center or a standard parallel within 0.001° of a pole counts as being at the pole.
 - `invert` refuses a point within 0.00099° of a singularity, and not 0.001°, so that a place that's only just visible comes back.
-- A fitted projection is centered on the places' center of mass, or on the first place if they balance. Mercator and the conic take the places' mean latitude instead, and the conic's parallels follow the one-sixth rule. Fitting doesn't search, so another center may show more of the places.
+- A fitted projection is centered on the places' center of mass, or on the first place if they balance. Mercator and the conic take the places' mean latitude instead, and the conic's parallels follow the one-sixth rule. Those latitudes are kept 0.002° clear of the poles. Fitting doesn't search, so another center may show more of the places.
 - A tie in a ranking goes to the lower overall error, and then to the earlier candidate.

@@ -1,6 +1,6 @@
 import projections { Goal, Kind, NoPlaces, Position, Projection, rank }
 import random
-import ./globe { any_position, degrees_between, travel }
+import ./globe { Xyz, any_position, degrees_between, mix, position_at, travel, xyz }
 
 fn ring(center: Position, radius: F64) -> List<Position> {
   List.filled_by(12, i => travel(center, F64(i) * 30.0, radius))
@@ -44,6 +44,54 @@ test "places on both sides of the date line are centered on it" {
   expect degrees_between(map.center, Position(180.0, 0.0)) < 1e-12
 }
 
+test "a map of the United States is centered on them" {
+  corners = [
+    Position(-122.3, 47.6),
+    Position(-117.2, 32.7),
+    Position(-80.2, 25.8),
+    Position(-71.1, 42.4),
+  ]
+
+  map = Projection.fitted(each(Kind.all), corners)
+  expect degrees_between(map.center, Position(-96.7, 39.0)) < 2.0
+}
+
+test "a fitted map is the one that the rules of thumb give" (seed: u32) {
+  var rng = random.new(seed), places = List<Position>(), sum: Xyz = [0.0, 0.0, 0.0]
+  for _ in 0..=rng.below(8) { places.push(any_position(edit rng)) }
+  for place in places { sum = mix(sum, 1.0, xyz(place), 1.0) }
+
+  // Near the axis, rounding has a say in the longitude. Other tests have such places.
+  if sum[0].hypot(sum[1]) < 1e-4 { return }
+
+  kind = each(Kind.all)
+  (fitted, expected) =
+    (Projection.fitted(kind, places), fit_by_hand(kind, places, position_at(sum)))
+  expect degrees_between(fitted.center, expected.center) < 1e-8
+
+  // A conic's parallels only show in how it stretches places.
+  if kind != :conic { return }
+  for latitude in [-60.0, 0.0, 60.0] {
+    place = Position(0.0, latitude)
+    scale = expected.distortion(place).max_scale
+    expect fitted.distortion(place).max_scale.is_near(scale, scale * 1e-8)
+  }
+}
+
+fn fit_by_hand(kind: Kind, places: [Position], center_of_mass: Position) -> Projection {
+  if kind is :stereographic | :orthographic { return Projection(kind, center_of_mass) }
+
+  latitudes = places.map(place => place.latitude).sorted_by(latitude => latitude)
+  center = Position(center_of_mass.longitude, off_the_poles(latitudes.sum() / F64(places.size)))
+  if kind == :mercator { return Projection(kind, center) }
+
+  (south, north) = (latitudes[0], latitudes[latitudes.size - 1])
+  first = off_the_poles((5.0 * south + north) / 6.0)
+  Projection.conic(center, first, off_the_poles((south + 5.0 * north) / 6.0))
+}
+
+fn off_the_poles(latitude: F64) -> F64 { latitude.clamp(-89.998, 89.998) }
+
 test "a ring around a pole centers the azimuthals on the pole, and the others on the ring" {
   places = ring(Position(0.0, 90.0), 10.0)
   kind = each(Kind.all)
@@ -61,9 +109,21 @@ test "a pole is left to the projections that can show it" {
   expect ranked.map(rating => rating.omitted.size) == [0, 0, 1, 1]
 }
 
+test "Mercator and the conic stop 0.002 degrees short of a place at a pole" {
+  side = each(1.0, -1.0)
+  map = Projection.fitted(each(Kind.mercator, Kind.conic), [Position(0.0, side * 90.0)])
+  expect map.center.latitude == side * 89.998
+}
+
+test "places that only nearly balance are centered between them" {
+  places = [Position(0.0, 0.0), Position(180.0 - 1e-8, 0.0)]
+  expect Projection.fitted(each(Kind.all), places).center.longitude.is_near(90.0, 1e-3)
+}
+
 test "places that balance each other are centered on the first" {
   places = [Position(10.0, 20.0), Position(-170.0, -20.0)]
-  expect Projection.fitted(:orthographic, places).center == places[0]
+  expect Projection.fitted(each(Kind.stereographic, Kind.orthographic), places).center == places[0]
+  expect Projection.fitted(each(Kind.mercator, Kind.conic), places).center == Position(10.0, 0.0)
 }
 
 test "there's no ranking for no places" { expect rank([]) fails NoPlaces {} }
