@@ -150,6 +150,10 @@ pub fn Projection.project_line(
     every piece in result.pieces { piece.size > 0 }
   }
 
+  // Every edge is handed on to be drawn, with the tolerance that was asked for.
+  claim if succeeds { draw_edge.calls.size == max(positions.size - 1, 0) }
+  claim before draw_edge(_, _, _, _, used) { used == tolerance }
+
   // A line is refused only for its tolerance, or for an edge that could go any way.
   claim succeeds
     == (tolerance >= finest_tolerance and every i in 1..positions.size {

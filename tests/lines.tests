@@ -1,4 +1,4 @@
-import projections { Kind, Line, Omission, Point, Position, Projection, Vertex }
+import projections { Kind, Line, Omission, Point, Position, Projection, Source, Vertex }
 import random
 import ./globe { any_projection, awkward_position, between, degrees_between, travel }
 import ./tracing { Polylines, halfway, is_within, trace_edge }
@@ -66,12 +66,7 @@ test "an infinite tolerance only breaks a line" {
 test "each vertex survives in order, or is omitted with its reason" (seed: u32) {
   var rng = random.new(seed)
   map = any_projection(edit rng, each(Kind.all))
-  var positions = List<Position>()
-  for _ in 0..12 {
-    next = awkward_position(edit rng, map.center)
-    if positions.last() is some(last) and degrees_between(last, next) > 179.99999 { continue }
-    positions.push(next)
-  }
+  positions = awkward_line(edit rng, map.center)
 
   var expected = List<Vertex>(), omitted = List<Omission>()
   for index, position in positions {
@@ -97,13 +92,47 @@ test "what's drawn is the visible part of the edge, and nothing else" (seed: u32
   (from, to) = awkward_edge(edit rng, map.center)
   if degrees_between(from, to) > 179.99999 or runs_along_a_boundary(map, from, to) { return }
 
-  // A line that reaches far out gets a tolerance to match, or comparing it would take minutes.
-  var tolerance = 10.0.pow(between(edit rng, -4.0, 0.0))
-  for piece in drawn_points(map.project_line([from, to], 1.0)) {
-    for point in piece { tolerance = max(tolerance, 1e-4 * point.x.hypot(point.y)) }
+  check_edge(map, from, to, any_tolerance(edit rng, map, [from, to]))
+}
+
+test "every edge of a route meets the tolerance that was asked for" {
+  map = Projection(each(Kind.all), Position(-40.0, 20.0))
+  route = [
+    (-74.0, 40.7),
+    (12.5, 41.9),
+    (139.7, 35.7),
+    (151.2, -33.9),
+    (-58.4, -34.6),
+    (-74.0, 40.7),
+  ]
+  positions = route.map(((longitude, latitude)) => Position(longitude, latitude))
+  check_line(map, positions, each(1e-4, 1e-2))
+}
+
+// With this, what the model shows of single edges holds for whole lines.
+test "a line is drawn exactly as its edges are, one after another" (seed: u32) {
+  var rng = random.new(seed)
+  map = any_projection(edit rng, each(Kind.all))
+  positions = awkward_line(edit rng, map.center)
+  tolerance = any_tolerance(edit rng, map, positions)
+
+  var expected = map.project_line(positions[..1], tolerance).pieces
+  for start in 0..positions.size - 1 {
+    for piece in map.project_line(positions[start..start + 2], tolerance).pieces {
+      vertices = piece.map(vertex => Vertex { ..vertex, source: renumbered(vertex.source, start) })
+      if piece[0].source == :original(0) {
+        expected[expected.size - 1].extend(vertices[1..])
+      } else {
+        expected.push(vertices)
+      }
+    }
   }
 
-  check_edge(map, from, to, tolerance)
+  expect map.project_line(positions, tolerance).pieces == expected
+}
+
+fn renumbered(source: Source, start: Int) -> Source {
+  if source is :original(index) { :original(start + index) } else { source }
 }
 
 test "a short edge meets a very fine tolerance" (seed: u32) {
@@ -112,6 +141,28 @@ test "a short edge meets a very fine tolerance" (seed: u32) {
   from = travel(map.center, between(edit rng, 0.0, 360.0), between(edit rng, 0.0, 25.0))
   to = travel(from, between(edit rng, 0.0, 360.0), between(edit rng, 0.0, 0.2))
   check_edge(map, from, to, projections.finest_tolerance)
+}
+
+// No edge of it has opposite ends.
+fn awkward_line(edit rng: random.Rng, center: Position) -> List<Position> {
+  var positions = List<Position>()
+  for _ in 0..12 {
+    next = awkward_position(edit rng, center)
+    if positions.last() is some(last) and degrees_between(last, next) > 179.99999 { continue }
+    positions.push(next)
+  }
+
+  positions
+}
+
+// A line that reaches far out gets a tolerance to match, or comparing it would take minutes.
+fn any_tolerance(edit rng: random.Rng, map: Projection, positions: [Position]) -> F64 {
+  var tolerance = 10.0.pow(between(edit rng, -4.0, 0.0))
+  for piece in drawn_points(map.project_line(positions, 1.0)) {
+    for point in piece { tolerance = max(tolerance, 1e-4 * point.x.hypot(point.y)) }
+  }
+
+  tolerance
 }
 
 // Half of these edges pass through an awkward position, and the rest join two.
@@ -153,10 +204,18 @@ fn passes_near(map: Projection, polylines: Polylines, point: Point, distance: F6
     and is_within(polylines, Point { ..point, x: -point.x }, distance)
 }
 
-// Expects that what's drawn is near the model everywhere, and the model is near what's drawn.
 fn check_edge(map: Projection, from: Position, to: Position, tolerance: F64) {
-  drawn = drawn_points(map.project_line([from, to], tolerance))
-  traced = trace_edge(map, from, to, tolerance / 50.0)
+  check_line(map, [from, to], tolerance)
+}
+
+// Expects that what's drawn is near the model everywhere, and the model is near what's drawn.
+fn check_line(map: Projection, positions: [Position], tolerance: F64) {
+  drawn = drawn_points(map.project_line(positions, tolerance))
+  var traced: Polylines = []
+  for i in 1..positions.size {
+    traced.append(trace_edge(map, positions[i - 1], positions[i], tolerance / 50.0))
+  }
+
   for run in traced {
     for point in run { expect passes_near(map, drawn, point, tolerance) }
   }
