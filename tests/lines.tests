@@ -176,7 +176,7 @@ fn awkward_edge(edit rng: random.Rng, center: Position) -> (Position, Position) 
 }
 
 // Whether an edge runs along the seam or the horizon, so that rounding decides which side of it
-// each of the model's positions is on. breaks.tests has such edges.
+// each of the model's positions is on. boundaries.tests has such edges.
 fn runs_along_a_boundary(map: Projection, from: Position, to: Position) -> Bool {
   [from, to].all(end => match map.kind {
     :mercator | :conic => {
