@@ -15,11 +15,12 @@
 6. A ranking has each candidate once, and a projection never wins by leaving out the places that it would distort.
 
 ## Other rules
-- The horizon itself is visible. Its area scale is 0, so a place on it makes a rating's overall and area errors infinite.
+- The horizon itself is visible, and a place within 1e-14 radii of it counts as being on it. Its area scale is 0, so a place on it makes a rating's overall and area errors infinite.
 - A position that's exactly on the seam is drawn on the east edge if its longitude minus the center's is 180, and on the west edge if that's -180. A line that reaches it from the other side is cut there, which can leave a piece of one vertex.
 - An edge whose ends are within 0.000001° of opposite is refused, and its whole line with it. That includes a meridian that's given as just the two poles.
 - A conic that's made from a center alone has one standard parallel, the center's. On the equator it's Lambert's equal-area cylinder.
 - A center or a standard parallel within 0.001° of a pole counts as being at the pole.
 - `invert` refuses a point within 0.00099° of a singularity, and not 0.001°, so that a place that's only just visible comes back.
+- `invert` allows for rounding at a map's edge, and for no more: 1e-7° beyond the seam, and under 1e-14 radii outside the orthographic's disk.
 - A fitted projection is centered on the places' center of mass, or on the first place if they balance. Mercator and the conic take the places' mean latitude instead, and the conic's parallels follow the one-sixth rule. Those latitudes are kept 0.002° clear of the poles. Fitting doesn't search, so another center may show more of the places.
 - A tie in a ranking goes to the lower overall error, and then to the earlier candidate.

@@ -1,6 +1,6 @@
 import projections { Kind, Obstacle, Point, Position, Projection, round_trip_tolerance }
 import random
-import ./globe { any_projection, awkward_position, between, degrees_between, gap }
+import ./globe { any_projection, awkward_position, between, degrees_between, gap, travel }
 
 // These are worked examples from Snyder's "Map Projections: A Working Manual", appendix A.
 test "Mercator matches Snyder's example" {
@@ -58,6 +58,33 @@ test "the horizon is visible, and what's beyond it isn't" {
   expect map.project(Position(100.100001, 0.0)) fails :hidden_side
 }
 
+test "rounding never hides a place that's exactly on the horizon" {
+  longitude = each(0.0, 10.5, -135.0, 180.0)
+  for whole_degrees in 0..=90 {
+    latitude = F64(whole_degrees)
+    map = Projection(:orthographic, Position(longitude, latitude))
+    check_on_horizon(map, Position(longitude + 180.0, 90.0 - latitude))
+    check_on_horizon(map, Position(longitude, latitude - 90.0))
+    check_on_horizon(map, Position(longitude + 90.0, 0.0))
+    check_on_horizon(map, Position(longitude - 90.0, 0.0))
+  }
+}
+
+test "any horizon is visible all the way around, and nothing beyond it is" (seed: u32) {
+  var rng = random.new(seed)
+  map = any_projection(edit rng, :orthographic)
+  bearing = between(edit rng, 0.0, 360.0)
+  check_on_horizon(map, travel(map.center, bearing, 90.0))
+  expect map.project(travel(map.center, bearing, 90.0 + 1e-12)) fails :hidden_side
+  expect map.distortion(travel(map.center, bearing, 90.0 - 1e-12)).area_scale > 0.0
+}
+
+fn check_on_horizon(map: Projection, position: Position) {
+  expect map.obstacle(position) is none
+  expect map.distortion(position).area_scale == 0.0
+  expect degrees_between(map.invert(map.project(position)), position) <= 1e-5
+}
+
 test "the stereographic's far point is a singularity" {
   map = Projection(:stereographic, Position(30.0, 45.0))
   expect map.project(Position(-150.0, -45.0)) fails :singularity
@@ -99,6 +126,34 @@ test "a point that's off the map has no position" {
   map = Projection(each(Kind.all), center)
   expect map.invert(Point { x: F64.nan(), y: 0.0 }) fails :off_map
   expect map.invert(Point { x: 0.0, y: F64.infinity() }) fails :off_map
+}
+
+test "a point that's only just outside the disk has no position" (seed: u32) {
+  var rng = random.new(seed)
+  map = any_projection(edit rng, :orthographic)
+  (angle, radius) = (between(edit rng, 0.0, 360.0).to_radians(), 1.0 + 1e-14)
+  expect map.invert(Point { x: radius * angle.cos(), y: radius * angle.sin() }) fails :off_map
+}
+
+test "a point is only taken to be on the seam within 1e-7 degrees of it" {
+  map = Projection(each(Kind.mercator, Kind.conic), Position(0.0, each(-70.0, 0.0, 30.0)))
+  (side, latitude) = (each(1.0, -1.0), each(-80.0, 0.0, 45.0))
+  expect map.invert(beyond_seam(map, side, latitude, 0.9e-7)).longitude == side * 180.0
+  expect map.invert(beyond_seam(map, side, latitude, 1.1e-7)) fails :off_map
+}
+
+// Carries a parallel on past an edge of a map whose middle meridian is 0.
+fn beyond_seam(map: Projection, side: F64, latitude: F64, degrees: F64) -> Point {
+  edge = map.project(Position(side * 180.0, latitude))
+  inside = map.project(Position(side * (180.0 - degrees), latitude))
+  Point { x: 2.0 * edge.x - inside.x, y: 2.0 * edge.y - inside.y }
+}
+
+test "a point that's only just beyond a conic's pole is off the map, and not singular" {
+  map = Projection(:conic, Position(0.0, 0.0))
+  side = each(1.0, -1.0)
+  expect map.invert(Point { x: 0.0, y: side * (1.0 + 1e-15) }) fails :singularity
+  expect map.invert(Point { x: 0.0, y: side * (1.0 + 2e-14) }) fails :off_map
 }
 
 // How many degrees a position is inside the visible part of the globe, and what lies outside that.
