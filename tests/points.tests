@@ -1,4 +1,4 @@
-import projections { Kind, Obstacle, Point, Position, Projection, round_trip_tolerance }
+import projections { Kind, Obstacle, Point, Position, Projection }
 import random
 import ./globe { any_projection, awkward_position, between, degrees_between, gap, travel }
 
@@ -180,7 +180,7 @@ test "a position gets either a reason, or coordinates that lead back to it" (see
     expect degrees > -1e-11 and point.x.is_finite() and point.y.is_finite()
 
     error = degrees_between(map.invert(point), position)
-    expect error <= if degrees > 1.0 { 1e-9 } else { round_trip_tolerance }
+    expect error <= if degrees > 1.0 { 1e-9 } else { 1e-5 }
   }
 }
 

@@ -1,0 +1,90 @@
+// The numbers that README.md and NOTES.md state. They're written out here, and not imported, so
+// that changing one in the code fails a test. Change the documents along with them.
+
+import projections { Kind, Point, Position, Projection }
+import random
+import ./globe { any_projection, between, gap, travel }
+
+test "the public constants have their stated values" {
+  expect projections.round_trip_tolerance == 0.00001
+  expect projections.singular_radius == 0.001
+  expect projections.default_tolerance == 0.001
+  expect projections.finest_tolerance == 1e-9
+}
+
+test "a line's tolerance is 0.001 unless another is given" (seed: u32) {
+  var rng = random.new(seed)
+  map = any_projection(edit rng, each(Kind.all))
+  route = List.filled_by(5, _ => travel(map.center, between(edit rng, 0.0, 360.0), 80.0))
+  expect map.project_line(route) == map.project_line(route, 0.001)
+}
+
+test "ends count as opposite within 0.000001 degrees" {
+  map = Projection(each(Kind.all), Position(0.0, 0.0))
+  (start, opposite, bearing) =
+    (Position(10.0, 20.0), Position(-170.0, -20.0), each(0.0, 90.0, 200.0))
+  expect map.project_line([start, travel(opposite, bearing, 0.99e-6)], 1.0) fails :opposite_ends(0)
+  expect map.project_line([start, travel(opposite, bearing, 1.01e-6)], 1.0) succeeds
+}
+
+test "a center or a standard parallel counts as a pole within 0.001 degrees" {
+  side = each(1.0, -1.0)
+  (near, clear) = (side * (90.0 - 0.000999), side * (90.0 - 0.001001))
+  kind = each(Kind.mercator, Kind.conic)
+  expect Projection(kind, Position(0.0, near)) fails :center_at_pole
+  expect Projection(kind, Position(0.0, clear)) succeeds
+  expect Projection.conic(Position(0.0, 0.0), 30.0, near) fails :bad_parallel(_)
+  expect Projection.conic(Position(0.0, 0.0), 30.0, clear) succeeds
+}
+
+test "the inverse refuses a point within 0.00099 degrees of a singularity" {
+  kind = each(Kind.mercator, Kind.conic, Kind.stereographic)
+  map = Projection(kind, Position(0.0, 0.0))
+  side = each(1.0, -1.0)
+  expect map.invert(Point { x: 0.0, y: side * height(kind, 0.000989) }) fails :singularity
+  expect map.invert(Point { x: 0.0, y: side * height(kind, 0.000991) }) succeeds
+}
+
+// How far up a map that's centered on the equator a place is, given its degrees from a singularity.
+fn height(kind: Kind, degrees: F64) -> F64 {
+  angle = degrees.to_radians()
+  match kind {
+    :mercator => -(angle / 2.0).tan().ln()
+    :conic => angle.cos()
+    :stereographic => 2.0 / (angle / 2.0).tan()
+    :orthographic => panic("it has no singularity")
+  }
+}
+
+test "far out on a stereographic map, a line is within 1e-14 times the distance squared" {
+  map = Projection(:stereographic, Position(0.0, 0.0))
+  longitude = each(179.0, 179.7, 179.9, 179.97, 179.99, 179.998)
+  reach = (180.0 - longitude) / 100.0
+  line = map.project_line([Position(longitude, -reach), Position(longitude, reach)], 1e-9)
+  expect line.pieces.size == 1
+
+  // The meridian is drawn as a circle, and a chord's length says how far it is from that.
+  angle = (180.0 - longitude).to_radians()
+  (middle, radius) = (Point { x: 2.0 / angle.tan(), y: 0.0 }, 2.0 / angle.sin())
+  points = line.pieces[0].map(vertex => vertex.point)
+  for i in 1..points.size {
+    off_circle = (gap(points[i], middle) - radius).abs()
+    sag = gap(points[i - 1], points[i]).powi(2) / (8.0 * radius)
+    expect off_circle + sag <= max(1e-9, 1e-14 * points[i].x.hypot(points[i].y).powi(2))
+  }
+}
+
+test "the README's example gives what its comments say" {
+  lisbon = Position(-9.14, 38.72)
+  helsinki = Position(24.94, 60.17)
+  tokyo = Position(139.69, 35.69)
+
+  globe = Projection(:orthographic, lisbon)
+  point = globe.project(helsinki)
+  expect "{point.x.to_fixed(3)} {point.y.to_fixed(3)}" == "0.279 0.419"
+  expect globe.invert(point).latitude.to_fixed(2) == "60.17"
+  expect globe.distortion(helsinki).area_scale.to_fixed(2) == "0.86"
+  expect globe.project(tokyo) fails :hidden_side
+  expect globe.project_line([lisbon, helsinki, tokyo]).pieces.map(piece => piece.size) == [10]
+  expect projections.rank([lisbon, helsinki, tokyo])[0].projection.kind == :conic
+}
