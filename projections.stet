@@ -16,7 +16,7 @@ import ./geometry/position as positions { from_vector, to_vector }
 import ./geometry/vector { Vector }
 import ./lines/clip
 import ./lines/edge { are_opposite, draw_edge }
-import ./lines/line as lines { Pen, originals_in }
+import ./lines/line as lines { Pen, originals_in, skips_no_position }
 
 pub type Position = positions.Position
 pub type PositionError = positions.PositionError
@@ -150,6 +150,11 @@ pub fn Projection.project_line(
     every piece in result.pieces { piece.size > 0 }
   }
 
+  // No piece jumps over an omitted vertex, to join the visible ones on either side of it.
+  claim if succeeds {
+    every piece in result.pieces { skips_no_position(piece) }
+  }
+
   // Every edge is handed on to be drawn, with the tolerance that was asked for.
   claim if succeeds { draw_edge.calls.size == max(positions.size - 1, 0) }
   claim before draw_edge(_, _, _, _, used) { used == tolerance }
@@ -165,6 +170,9 @@ pub fn Projection.project_line(
   var pen = Pen(), omitted = List<Omission>()
   for index, position in positions {
     invariant identical(pen.originals(), @visible_vertices(positions[..index]))
+    invariant if pen.last_joined() is some(last) {
+      index > 0 and last == index - 1 and @obstacle(positions[index - 1]) is none
+    }
 
     place = @place_of(position)
     if index > 0 {

@@ -30,6 +30,7 @@ pub fn Sample.new(formula: Formula, place: Vector) -> Sample {
 // Draws the vertices that are needed between two samples, which have no boundary between them.
 pub fn draw_bends(edit pen: Pen, formula: Formula, start: Sample, end: Sample, tolerance: F64) {
   claim identical(pen.originals(), (old pen).originals())
+  claim pen.last_joined() == (old pen).last_joined()
 
   middle = halfway(formula, start, end)
   segment = Segment { start: start.point, end: end.point, tolerance }

@@ -20,6 +20,10 @@ pub data Span { start: End, end: End }
 
 // Returns the spans in their order along the edge.
 pub fn spans(formula: Formula, from: Vector, to: Vector) -> List<Span> {
+  claim if formula.shows(from) and not formula.shows(to) {
+    result.last() is some(span) and span.end.cut is not none
+  }
+
   visible = visible_spans(formula, from, to)
   if formula.has_seam() { visible.flat_map(span => split_at_seam(span)) } else { visible }
 }

@@ -20,12 +20,24 @@ pub fn are_opposite(from: Vector, to: Vector) -> Bool {
 // Draws everything but the edge's own two ends, which mustn't be opposite.
 pub fn draw_edge(edit pen: Pen, formula: Formula, from: Vector, to: Vector, tolerance: F64) {
   claim identical(pen.originals(), (old pen).originals())
+  claim pen.last_joined() is none or pen.last_joined() == (old pen).last_joined()
 
-  for span in clip.spans(formula, from, to) { draw_span(edit pen, formula, span, tolerance) }
+  // The pen is lifted on the way to a hidden place.
+  claim if formula.shows(from) and not formula.shows(to) { pen.last_joined() is none }
+
+  spans = clip.spans(formula, from, to)
+  for at, span in spans {
+    invariant pen.last_joined() is none or pen.last_joined() == (old pen).last_joined()
+    invariant if at > 0 and spans[at - 1].end.cut is not none { pen.last_joined() is none }
+
+    draw_span(edit pen, formula, span, tolerance)
+  }
 }
 
 fn draw_span(edit pen: Pen, formula: Formula, span: Span, tolerance: F64) {
   claim identical(pen.originals(), (old pen).originals())
+  claim pen.last_joined()
+    == if span.start.cut is none and span.end.cut is none { (old pen).last_joined() } else { none }
 
   (start, end) = (Sample(formula, span.start.place), Sample(formula, span.end.place))
   is_cut = span.start.cut is not none or span.end.cut is not none
