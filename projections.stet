@@ -59,10 +59,13 @@ pub SetupError is Shown {
 }
 
 pub type Projection { pub readonly kind: Kind, pub readonly center: Position, formula: Formula }
+  claim @kind == kind_of(@formula)
 
 // The center is drawn at (0, 0), with no distortion. Mercator and the conic keep north up, and
 // can't be centered on a pole. This conic has one standard parallel, which is the center's.
 pub fn Projection.new(kind: Kind, center: Position) -> Projection fails SetupError {
+  claim if succeeds { result.kind == kind and identical(result.center, center) }
+
   middle = Vector.at(0.0, center.latitude)
   formula: Formula = match kind {
     :mercator => :mercator(Mercator(middle))
@@ -77,6 +80,10 @@ pub fn Projection.new(kind: Kind, center: Position) -> Projection fails SetupErr
 // An equal-area conic with no distortion along two standard parallels, given in degrees.
 pub fn Projection.conic(center: Position, first_parallel: F64, second_parallel: F64) -> Projection
     fails SetupError {
+  claim if succeeds { result.kind == :conic and identical(result.center, center) }
+  claim (fails :bad_parallel(_))
+    == not (first_parallel.abs() <= 89.999 and second_parallel.abs() <= 89.999)
+
   for latitude in [first_parallel, second_parallel] {
     if not (latitude.abs() <= 90.0 - singular_radius) { fail :bad_parallel(latitude) }
   }
@@ -87,6 +94,8 @@ pub fn Projection.conic(center: Position, first_parallel: F64, second_parallel: 
 }
 
 fn centered(kind: Kind, center: Position, formula: Formula) -> Projection fails SetupError {
+  proved require kind == kind_of(formula)
+
   projection = Projection { kind, center, formula }
   if projection.obstacle(center) is not none { fail :center_at_pole }
   projection
@@ -94,12 +103,16 @@ fn centered(kind: Kind, center: Position, formula: Formula) -> Projection fails 
 
 // Says why a position has no coordinates, or returns none if it's visible.
 pub fn Projection.obstacle(self, position: Position) -> Obstacle? {
+  // Only the orthographic has a hidden side, and it has no singularity.
+  claim if result is some(reason) { (reason == :hidden_side) == (@kind == :orthographic) }
+
   @formula.obstacle(@place_of(position))
 }
 
 // Returns where a position is drawn.
 pub fn Projection.project(self, position: Position) -> Point fails Obstacle {
   claim fails == (@obstacle(position) is not none)
+  claim if @obstacle(position) is some(reason) { fails found and found == reason }
 
   place = @place_of(position)
   if @formula.obstacle(place) is some(obstacle) { fail obstacle }
@@ -108,12 +121,15 @@ pub fn Projection.project(self, position: Position) -> Point fails Obstacle {
 
 // Returns the position that's drawn at a point.
 pub fn Projection.invert(self, point: Point) -> Position fails InverseError {
+  claim if not (point.x.is_finite() and point.y.is_finite()) { fails :off_map }
+
   from_vector(@formula.inverse(point), @center.longitude)
 }
 
 // Returns how much the map stretches the neighborhood of a position.
 pub fn Projection.distortion(self, position: Position) -> Distortion fails Obstacle {
   claim fails == (@obstacle(position) is not none)
+  claim if @obstacle(position) is some(reason) { fails found and found == reason }
 
   place = @place_of(position)
   if @formula.obstacle(place) is some(obstacle) { fail obstacle }
@@ -165,6 +181,13 @@ pub fn Projection.project_line(
       not are_opposite(@place_of(positions[i - 1]), @place_of(positions[i]))
     })
 
+  // The failure says which of those it was, and names an edge that's at fault.
+  claim (fails :bad_tolerance(_)) == not (tolerance >= 1e-9)
+  claim if fails :opposite_ends(i) {
+    0 <= i < positions.size - 1
+      and are_opposite(@place_of(positions[i]), @place_of(positions[i + 1]))
+  }
+
   if not (tolerance >= finest_tolerance) { fail :bad_tolerance(tolerance) }
 
   var pen = Pen(), omitted = List<Omission>()
@@ -193,6 +216,15 @@ pub fn Projection.project_line(
 
 fn Projection.place_of(self, position: Position) -> Vector {
   to_vector(position, @center.longitude)
+}
+
+spec fn kind_of(formula: Formula) -> Kind {
+  match formula {
+    :mercator(_) => :mercator
+    :conic(_) => :conic
+    :stereographic(_) => :stereographic
+    :orthographic(_) => :orthographic
+  }
 }
 
 // Each visible position in order, with its index and the point that `project` gives it.

@@ -64,10 +64,18 @@ pub fn rank_among(
   claim is_least_distorted_first(result, goal)
 
   // Sorts are stable, so the first one settles the second's ties.
-  candidates
+  by_error = candidates
     .map(candidate => candidate.rate(places))
     .sorted_by(rating => (rating.error_in(goal), rating.error_in(:overall)))
-    .sorted_by(rating => rating.omitted.size)
+
+  // Without this step, the proof takes a long search.
+  prove every later in 0..by_error.size {
+    every earlier in 0..later {
+      not is_less_distorted(by_error[later], by_error[earlier], goal)
+    }
+  }
+
+  by_error.sorted_by(rating => rating.omitted.size)
 }
 
 fn Rating.error_in(self, goal: Goal) -> F64 {
