@@ -24,3 +24,12 @@ test "a vector gives its position back" (position: Position, center: Position) {
   vector = to_vector(position, center.longitude)
   expect from_vector(vector, center.longitude).degrees_to(position) < 1e-12
 }
+
+test "any finite longitude is wrapped by whole turns" (longitude: F64, turns: i16) {
+  if not longitude.is_finite() { return }
+
+  // Making a Position checks its range.
+  wrapped = Position(longitude, 0.0).longitude
+  expect (longitude % 360.0 - wrapped).abs() % 360.0 == 0.0
+  expect Position(-12.25 + 360.0 * F64(turns), 0.0).longitude == -12.25
+}
