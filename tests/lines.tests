@@ -29,6 +29,27 @@ test "hooks near both poles are bent, though most of the edge is straight" {
   check_edge(map, Position(-20.0, -89.998), Position(20.0, 89.998), 0.1)
 }
 
+test "a spike toward a pole is drawn, even at a coarse tolerance" {
+  map = Projection(:mercator, Position(90.0, 67.24425387549812))
+  from = Position(102.4714755521584, 48.42324628080822)
+  check_edge(map, from, Position(-89.92266156952999, 79.92750376964955), 0.6906926693575481)
+}
+
+test "an edge that passes close to a singularity is followed at any tolerance" {
+  map = Projection(each(Kind.mercator, Kind.conic), Position(0.0, 0.0))
+  (miss, tolerance) = (each(0.01, 0.1, 1.0, 3.0), each(0.1, 0.5, 1.0, 2.0))
+  closest = Position(each(20.0, 100.0), 90.0 - miss)
+  check_edge(map, travel(closest, 90.0, -each(10.0, 40.0)), travel(closest, 90.0, 11.0), tolerance)
+}
+
+test "a meridian that's only just off the middle or the seam is cut on that meridian" {
+  map = Projection(:mercator, Position(0.0, 0.0))
+  longitude = each(1e-7, -1e-7, 180.0 - 1e-7)
+  line = map.project_line([Position(longitude, 80.0), Position(longitude, 90.0)], 1e-9)
+  expect line.pieces.size == 1
+  expect line.pieces[0].all(vertex => vertex.point.x.is_near(longitude.to_radians(), 1e-9))
+}
+
 test "a hairpin on a very narrow conic is followed to its tip" {
   map = Projection.conic(Position(0.0, 0.0), -89.9, 89.9)
   check_edge(map, Position(-1.0, 45.0), Position(9.0, 44.65), 1e-3)
