@@ -5,6 +5,7 @@
 - **Is a pole a singularity of the conic?** Here it is, since the conic stretches a pole into an arc. So neither Mercator nor the conic can be centered on a pole.
 - **What path does an edge take?** Here it's the shorter arc of the great circle, and not a rhumb line or a parallel.
 - **What makes one projection rank above another?** Here it's showing more of the places, and then distorting them less.
+- **Should an edge be refused if its ends are too nearly opposite for the tolerance?** Here it's drawn, and can miss rule 4. With ends 0.0000012° short of opposite, one was 3.7e-9 off at a tolerance of 1e-9. The last digit of a longitude moves such a curve as far, so README.md states the limit.
 
 ## Rules that must always hold
 1. If I project a visible point and invert it, I get my point back, within the stated tolerance.

@@ -55,7 +55,7 @@ There are two demos. `stet build demo/main.stet -o tmp/flight` builds one that c
 
 **The round trip.** Inverting a projected position gives one within 0.00001° of it along the globe, which is about a meter. More than 1° from a horizon or singularity, it's within 1e-9°.
 
-**Lines.** Each edge is the shorter arc of a great circle, so to draw a parallel, give a position every degree or two. What's drawn is within `tolerance` of the true curve. That's 0.001 radii by default, and can be as fine as 1e-9. Far out on a stereographic map, rounding limits it to about 1e-14 times the square of the distance from the center. Each vertex's `source` says whether it's an `:original` (with its index), a `:bend`, or a `:cut` at the horizon, the seam or a singularity. Rings are cut like any other line, and aren't closed up again for filling.
+**Lines.** Each edge is the shorter arc of a great circle, so to draw a parallel, give a position every degree or two. What's drawn is within `tolerance` of the true curve. That's 0.001 radii by default, and can be as fine as 1e-9. Far out on a stereographic map, rounding limits it to about 1e-14 times the square of the distance from the center. If an edge's ends are d degrees short of opposite, rounding can also move it by up to 1e-13 / d radii on the globe, which the map then stretches, so add a position between such ends. Each vertex's `source` says whether it's an `:original` (with its index), a `:bend`, or a `:cut` at the horizon, the seam or a singularity. Rings are cut like any other line, and aren't closed up again for filling.
 
 **Ranking.** The map that omits the fewest places comes first, and then the least distorted. The goal is `:overall` (the default), `:area` or `:angle`.
 

@@ -74,6 +74,25 @@ test "far out on a stereographic map, a line is within 1e-14 times the distance 
   }
 }
 
+test "rounding moves a nearly opposite edge no further than is stated" (seed: u32) {
+  var rng = random.new(seed)
+  from = Position(between(edit rng, -80.0, -10.0), between(edit rng, -89.0, 89.0))
+  lack = 10.0.pow(between(edit rng, -5.9, -1.0))
+  to = travel(Position(from.longitude + 180.0, -from.latitude), between(edit rng, 0.0, 360.0), lack)
+
+  // The edge heads straight away from the place opposite its end. Subtracting in degrees is exact
+  // here, so that direction keeps its digits.
+  turn = (to.longitude - 180.0 - from.longitude).to_radians()
+  rise = (-to.latitude - from.latitude).to_radians()
+  ring = to.latitude.to_radians().cos()
+  east = ring * turn.sin()
+  north = rise.sin() + 2.0 * from.latitude.to_radians().sin() * ring * (turn / 2.0).sin().powi(2)
+  on_horizon = Point { x: -east / east.hypot(north), y: -north / east.hypot(north) }
+
+  piece = Projection(:orthographic, from).project_line([from, to], 1e-9).pieces[0]
+  expect gap(piece[piece.size - 1].point, on_horizon) <= 1e-13 / lack
+}
+
 test "the README's example gives what its comments say" {
   lisbon = Position(-9.14, 38.72)
   helsinki = Position(24.94, 60.17)
