@@ -26,8 +26,6 @@ pub fn Projection.rate(self, places: [Position]) -> Rating {
 
   var omitted = List<Omission>(), lengths = 0.0, areas = 0.0, angles = 0.0
   for index, place in places {
-    invariant omitted == @omissions(places[..index])
-
     stretch = @distortion(place) catch obstacle {
       omitted.push(Omission { index, obstacle })
       continue

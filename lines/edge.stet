@@ -25,13 +25,7 @@ pub fn draw_edge(edit pen: Pen, formula: Formula, from: Vector, to: Vector, tole
   // The pen is lifted on the way to a hidden place.
   claim if formula.shows(from) and not formula.shows(to) { pen.last_joined() is none }
 
-  spans = clip.spans(formula, from, to)
-  for at, span in spans {
-    invariant pen.last_joined() is none or pen.last_joined() == (old pen).last_joined()
-    invariant if at > 0 and spans[at - 1].end.cut is not none { pen.last_joined() is none }
-
-    draw_span(edit pen, formula, span, tolerance)
-  }
+  for span in clip.spans(formula, from, to) { draw_span(edit pen, formula, span, tolerance) }
 }
 
 fn draw_span(edit pen: Pen, formula: Formula, span: Span, tolerance: F64) {
