@@ -62,19 +62,35 @@ There are two demos. `stet build demo/main.stet -o tmp/flight` builds one that c
 A line of a million vertices takes under a second, and so does ranking a million places.
 
 ## What's proved
-These hold for every call that returns.
+These hold for every call that returns. Each says where its proof stops.
+
+**Positions and points**
+- A position is accepted exactly when its longitude is finite and its latitude is from -90 to 90, and one that's in range is kept as it is. Wrapping a longitude is only tested.
+- A projection has the kind and the center that you gave it. A conic's parallels are refused exactly when one isn't from -89.999 to 89.999. Which centers are refused is only tested.
+- `project` and `distortion` fail exactly when `obstacle` gives a reason, and with that reason. It's `:hidden_side` on the orthographic, and `:singularity` on the others. That it gives one for the right places is only tested.
+- `invert` refuses a point that isn't finite. Which other points it refuses is only tested.
+
+**Lines**
 - Every visible vertex of a line is in the result once, in its original order, at the point that `project` gives it. Every other one is listed with its reason, and no piece is empty.
-- A line is refused only for a bad tolerance, or for an edge whose ends were found to be opposite. Finding those is only tested.
-- `project` and `distortion` fail exactly when `obstacle` gives a reason. That it gives one for the right places is only tested.
-- A position is accepted exactly when its longitude is finite and its latitude is from -90 to 90.
-- A ranking has each candidate once, and never puts one above another that omits fewer places. `rank` has one of each kind, and fails only if there are no places.
+- No piece jumps over an omitted vertex. That a line also breaks at the seam, or at a singularity between two visible vertices, is only tested.
+- `project_line` hands your tolerance, unchanged, to the code that draws each edge. That the drawing meets it is only tested.
+- A line is refused exactly when its tolerance isn't at least 1e-9, or an edge's ends were found to be opposite, and the failure names that edge. Finding those is only tested.
+
+**Rankings**
+- A rating lists exactly the places that its map can't show, and has errors unless that's all of them.
+- `rank_among` has each candidate once. `rank` has the fitted map of each kind, rated on all of your places, and fails only if there are none. Where those maps are centered is only tested.
+- Neither puts a map above one that omits fewer places.
+- Of two that omit as many, neither puts first the one with the larger error for your goal, or on a tie, the larger overall error. The errors' values are only tested, and so is that none is NaN, which the proof leaves out.
 
 ## What's only tested
-All the trigonometry is, on generated input that leans toward the poles, the seam and the horizon.
+All the trigonometry is, mostly on generated input that leans toward the poles, the seam and the horizon.
 - The coordinates, against Snyder's worked examples, and the round trip's tolerance.
-- Which places are hidden or singular, against plain spherical geometry.
-- Bending and breaking, against a slow model that projects an edge point by point. That bending always finishes isn't proved either.
+- Which places are hidden or singular, against plain spherical geometry, and both sides of the horizon and of each map's edge.
+- Bending and breaking, against a slow model that projects a line point by point. Edges along the horizon or the seam are compared with the rim of the disk or the straight meridian instead. That bending always finishes isn't proved either.
+- That a line is drawn just as its edges are one by one, and that each cut is on the boundary that it names.
 - Distortion, against the stretch of a tiny projected cross.
-- A ranking's errors and their order, and the fitted centers and parallels.
+- A ranking's errors, that a full tie keeps your order, and the fitted centers and parallels.
+- The tolerances and limits that this page and NOTES.md state, and the example's output. A script runs a million vertices and places, but doesn't judge their times.
 
-That each `Position` is in range is checked at run time, as it's made.
+## What's checked at run time
+That each `Position` is in range is checked as it's made, and so is that a fitted center and its parallels are clear of the poles. Only a bug in the package could fail either check, and it would panic.
