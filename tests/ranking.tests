@@ -62,6 +62,24 @@ test "candidates that tie keep their order" {
   expect tied[0].errors == tied[1].errors and tied[0].projection.center.longitude == side * 20.0
 }
 
+test "a map that's perfect at the place wins a tie with one that's only true for the goal" {
+  (helsinki, equator) = (Position(24.94, 60.17), Position(0.0, 0.0))
+  for_angles = [Projection(:mercator, equator), Projection(:conic, helsinki)]
+  expect kinds(rank_among(for_angles, [helsinki], :angle)) == [:conic, :mercator]
+
+  for_areas = [Projection(:conic, equator), Projection(:mercator, helsinki)]
+  expect kinds(rank_among(for_areas, [helsinki], :area)) == [:mercator, :conic]
+}
+
+test "maps that differ only in their middle meridian keep their order" {
+  places = [Position(-9.14, 38.72), Position(-74.0, 40.7), Position(151.2, -33.9)]
+  longitudes = List.filled_by(12, i => F64(i) * 30.0 - 180.0)
+  kind = each(Kind.mercator, Kind.conic)
+  candidates = longitudes.map(longitude => Projection(kind, Position(longitude, 20.0)))
+  ranked = rank_among(candidates, places, each(Goal.all))
+  expect ranked.map(rating => rating.projection.center.longitude) == longitudes
+}
+
 test "of two that show as many places, the less distorted comes first" (seed: u32, goal: Goal) {
   var rng = random.new(seed), places = List<Position>(), candidates = List<Projection>()
   for _ in 0..4 { places.push(any_position(edit rng)) }
