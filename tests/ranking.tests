@@ -80,6 +80,49 @@ test "maps that differ only in their middle meridian keep their order" {
   expect ranked.map(rating => rating.projection.center.longitude) == longitudes
 }
 
+test "a map that doesn't distort a place is never beaten by one that does" (seed: u32, goal: Goal) {
+  var rng = random.new(seed)
+  for _ in 0..20 {
+    place = any_position(edit rng)
+    perfect = perfect_at(edit rng, place) catch _ { continue }
+    if perfect.obstacle(place) is not none { continue }
+
+    rivals = Kind.all.map(kind => any_projection(edit rng, kind))
+    best = rank_among(rivals + [perfect], [place], goal)[0].projection
+    stretch = best.distortion(place)
+    expect stretch.max_scale.is_near(1.0, 1e-8) and stretch.min_scale.is_near(1.0, 1e-8)
+  }
+}
+
+// It's centered on the place, or has a standard parallel through it.
+fn perfect_at(edit rng: random.Rng, place: Position) -> Projection {
+  if rng.below(2) == 0 { return Projection(Kind.all[rng.below(4)], place) }
+  Projection.conic(any_position(edit rng), place.latitude, any_position(edit rng).latitude)
+}
+
+test "a map never passes an earlier candidate by rounding alone" (seed: u32, goal: Goal) {
+  var rng = random.new(seed), candidates = List<Projection>()
+  places = List.filled_by(1 + rng.below(4), _ => any_position(edit rng))
+
+  // Sharing a latitude makes many of them tie. The longitude says where each was in the list.
+  latitude = any_position(edit rng).latitude.clamp(-89.0, 89.0)
+  for i in 0..12 {
+    candidates.push(Projection(Kind.all[rng.below(4)], Position(F64(i) * 15.0, latitude)))
+  }
+
+  ranked = rank_among(candidates, places, goal)
+  for i in 1..ranked.size {
+    (ahead, behind) = (ranked[i - 1], ranked[i])
+    if ahead.projection.center.longitude < behind.projection.center.longitude { continue }
+    if ahead.omitted.size < behind.omitted.size { continue }
+
+    (some(better), some(worse)) = (ahead.errors, behind.errors) else panic("they tie")
+    expect better.overall < worse.overall - 1e-10
+      or (goal == :area and better.area < worse.area - 1e-10)
+      or (goal == :angle and better.angle_degrees < worse.angle_degrees - 1e-10)
+  }
+}
+
 test "of two that show as many places, the less distorted comes first" (seed: u32, goal: Goal) {
   var rng = random.new(seed), places = List<Position>(), candidates = List<Projection>()
   for _ in 0..4 { places.push(any_position(edit rng)) }
