@@ -24,4 +24,4 @@
 - `invert` refuses a point within 0.00099° of a singularity, and not 0.001°, so that a place that's only just visible comes back.
 - `invert` allows for rounding at a map's edge, and for no more: 1e-7° beyond the seam, and under 1e-14 radii outside the orthographic's disk.
 - A fitted projection is centered on the places' center of mass, or on the first place if they balance. Mercator and the conic take the places' mean latitude instead, and the conic's parallels follow the one-sixth rule. Those latitudes are kept 0.002° clear of the poles. Fitting doesn't search, so another center may show more of the places.
-- A tie in a ranking goes to the lower overall error, and then to the earlier candidate.
+- A rating's errors are rounded to nine decimal places, and two that are then equal tie. A tie in a ranking goes to the lower overall error, and then to the earlier candidate.

@@ -89,7 +89,7 @@ All the trigonometry is, mostly on generated input that leans toward the poles, 
 - Bending and breaking, against a slow model that projects a line point by point. Edges along the horizon or the seam are compared with the rim of the disk or the straight meridian instead. That bending always finishes isn't proved either.
 - That a line is drawn just as its edges are one by one, and that each cut is on the boundary that it names.
 - Distortion, against the stretch of a tiny projected cross.
-- A ranking's errors, that a full tie keeps your order, and the fitted centers and parallels.
+- A ranking's errors, that maps which distort alike tie, that a full tie keeps your order, and the fitted centers and parallels.
 - The tolerances and limits that this page and NOTES.md state, and the example's output. A script runs a million vertices and places, but doesn't judge their times.
 
 ## What's checked at run time

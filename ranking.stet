@@ -5,8 +5,9 @@ part of projections
 // What a map should keep true. `overall` weighs the stretch in every direction, so it covers both.
 pub type Goal = overall | area | angle
 
-// Each is a root mean square over the places that a projection shows, so 0 is perfect. A place on
-// the orthographic's horizon is squashed flat, which makes `overall` and `area` infinite.
+// Each is a root mean square over the places that a projection shows, to nine decimal places, so 0
+// is perfect. A place on the orthographic's horizon is squashed flat, which makes `overall` and
+// `area` infinite.
 pub data Errors {
   // Of the logarithms of the largest and smallest scales, which is the Airy-Kavrayskiy measure.
   // 0.01 means that lengths are typically 1% off.
@@ -40,12 +41,18 @@ pub fn Projection.rate(self, places: [Position]) -> Rating {
 
   shown = F64(places.size - omitted.size)
   errors = Errors {
-    overall: (lengths / shown).sqrt(),
-    area: (areas / shown).sqrt(),
-    angle_degrees: (angles / shown).sqrt(),
+    overall: typical_error(lengths, shown),
+    area: typical_error(areas, shown),
+    angle_degrees: typical_error(angles, shown),
   }
 
   Rating { projection: self, omitted, errors }
+}
+
+// The last digits are dropped so that maps which distort alike tie. Otherwise a perfect map whose
+// angles came out 1e-14 off would lose to any conformal one, however much that swells the places.
+fn typical_error(sum_of_squares: F64, count: F64) -> F64 {
+  ((sum_of_squares / count).sqrt() * 1e9).round() / 1e9
 }
 
 // Rates your own projections, and returns the best first. One that omits fewer places always comes

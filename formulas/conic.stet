@@ -23,9 +23,14 @@ pub type Conic {
 
 // The scale is true along the parallels through `first` and `second`.
 pub fn Conic.new(center: Vector, first: Vector, second: Vector) -> Conic {
-  cone = (first.z + second.z) / 2.0
+  // These are the squares of `ring` at the two poles.
+  north = depth(first, north_pole) * depth(second, north_pole)
+  south = depth(first, south_pole) * depth(second, south_pole)
+
+  // This is the mean of the parallels' sines, in a form that keeps its digits near opposite poles.
+  cone = (south - north) / 4.0
   pole = if cone < 0.0 { south_pole } else { north_pole }
-  Conic { cone, pole, pole_ring_squared: depth(first, pole) * depth(second, pole), center }
+  Conic { cone, pole, pole_ring_squared: min(north, south), center }
 }
 
 pub fn Conic.forward(self, place: Vector) -> Point {

@@ -32,6 +32,12 @@ test "there's no distortion at the center" {
   expect stretch.max_scale.is_near(1.0, 1e-14) and stretch.min_scale.is_near(1.0, 1e-14)
 }
 
+test "a conic is true along its standard parallels, even if they're near opposite poles" {
+  (first, second) = (each(29.5, 89.9, 89.9983), each(45.5, -89.95, -89.9977))
+  map = Projection.conic(Position(0.0, 0.0), first, second)
+  expect map.distortion(Position(20.0, each(first, second))).max_scale.is_near(1.0, 1e-14)
+}
+
 test "the reported stretch is what projecting a tiny cross measures" (seed: u32) {
   var rng = random.new(seed)
   map = any_projection(edit rng, each(Kind.all))

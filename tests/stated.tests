@@ -37,6 +37,12 @@ test "a center or a standard parallel counts as a pole within 0.001 degrees" {
   expect Projection.conic(Position(0.0, 0.0), 30.0, clear) succeeds
 }
 
+test "a rating's errors are rounded to nine decimal places" {
+  // Mercator doubles lengths at 60 degrees, and the logarithm of 2 is 0.69314718056.
+  rating = Projection(:mercator, Position(0.0, 0.0)).rate([Position(0.0, 60.0)])
+  expect rating.errors?.overall == 0.693147181
+}
+
 test "the inverse refuses a point within 0.00099 degrees of a singularity" {
   kind = each(Kind.mercator, Kind.conic, Kind.stereographic)
   map = Projection(kind, Position(0.0, 0.0))
