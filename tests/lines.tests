@@ -55,6 +55,11 @@ test "a hairpin on a very narrow conic is followed to its tip" {
   check_edge(map, Position(-1.0, 45.0), Position(9.0, 44.65), 1e-3)
 }
 
+test "an edge that's far up a very narrow conic meets a fine tolerance" {
+  map = Projection.conic(Position(0.0, -60.0), -89.99, 89.99)
+  check_edge(map, Position(-5.0, 0.03), Position(5.0, 0.03), 1e-8)
+}
+
 test "an edge may end where the seam meets a pole's singular cap" {
   map = Projection(:conic, Position(-174.79275921925682, -60.284390121385485))
   from = Position(5.207241556046878, -53.27546776091066)
