@@ -169,6 +169,49 @@ test "a short edge meets a very fine tolerance" (seed: u32) {
   check_edge(map, from, to, projections.finest_tolerance)
 }
 
+// The slow model can't afford these tolerances, so this looks at positions along the edge instead.
+test "a short edge meets any tolerance, anywhere on any map" (seed: u32) {
+  var rng = random.new(seed)
+  map = any_stretched_projection(edit rng, each(Kind.all))
+  (position, bearing) = (awkward_position(edit rng, map.center), between(edit rng, 0.0, 360.0))
+  reach = 10.0.pow(between(edit rng, -4.0, 0.0))
+  check_course(map, position, bearing, reach, reach, 10.0.pow(between(edit rng, -9.0, -4.0)))
+}
+
+// Half of these conics have parallels near opposite poles, which makes a map very tall and narrow.
+fn any_stretched_projection(edit rng: random.Rng, kind: Kind) -> Projection {
+  map = any_projection(edit rng, kind)
+  if kind != :conic or rng.below(2) == 0 { return map }
+
+  south = 10.0.pow(between(edit rng, -2.99, -1.0)) - 90.0
+  north = 90.0 - 10.0.pow(between(edit rng, -2.99, -1.0))
+  Projection.conic(map.center, south, north)
+}
+
+// Draws an edge that passes through a position, from so many degrees behind it to so many ahead.
+// Expects that what's drawn is near that position, and near others all along the edge.
+fn check_course(
+  map: Projection,
+  position: Position,
+  bearing: F64,
+  behind: F64,
+  ahead: F64,
+  tolerance: F64,
+) {
+  (from, to) = (travel(position, bearing, -behind), travel(position, bearing, ahead))
+  if runs_along_a_boundary(map, from, to) { return }
+
+  drawn = drawn_points(map.project_line([from, to], tolerance))
+  for step in -6..=6 {
+    degrees = F64(step) / 7.0 * if step < 0 { behind } else { ahead }
+    point = map.project(travel(position, bearing, degrees)) catch _ { continue }
+
+    // README.md allows this much on the stereographic alone.
+    far_out = if map.kind == :stereographic { 1e-14 * point.x.hypot(point.y).powi(2) } else { 0.0 }
+    expect passes_near(map, drawn, point, tolerance + far_out)
+  }
+}
+
 // No edge of it has opposite ends.
 fn awkward_line(edit rng: random.Rng, center: Position) -> List<Position> {
   var positions = List<Position>()
