@@ -82,6 +82,15 @@ pub fn Formula.forward(self, place: Vector) -> Point {
   }
 }
 
+// How far rounding can move a point that's far from the center. Only the stereographic stretches
+// places enough for that to exceed the finest tolerance, though a narrow conic reaches as far out.
+pub fn Formula.far_rounding(self, point: Point) -> F64 {
+  match self {
+    :stereographic(_) => 1e-14 * point.squared_length()
+    :mercator(_) | :conic(_) | :orthographic(_) => 0.0
+  }
+}
+
 pub fn Formula.inverse(self, point: Point) -> Vector fails InverseError {
   if not (point.x.is_finite() and point.y.is_finite()) { fail :off_map }
 

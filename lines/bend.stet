@@ -16,10 +16,6 @@ const gentle_share = 0.25
 // The share of the tolerance that the parabolas may use. The rest covers their own error.
 const usable_share = 0.9
 
-// Far out on a stereographic map, rounding grows with the square of the distance from the center.
-// Adding vertices can't get below that, and trying would never end.
-const far_rounding = 1e-14
-
 // A place, and where it's drawn.
 pub data Sample { place: Vector, point: Point }
 
@@ -63,10 +59,11 @@ fn Segment.follows(self, formula: Formula, from: Sample, to: Sample) -> Bool {
     y: 2.0 * middle.point.y - (from.point.y + to.point.y) / 2.0,
   }
 
-  @is_near(from.point) and @is_near(corner) and @is_near(to.point)
+  @is_near(formula, from.point) and @is_near(formula, corner) and @is_near(formula, to.point)
 }
 
-fn Segment.is_near(self, point: Point) -> Bool {
-  allowed = max(usable_share * @tolerance, far_rounding * point.squared_length())
+fn Segment.is_near(self, formula: Formula, point: Point) -> Bool {
+  // Adding vertices can't get below the rounding, and trying would never end.
+  allowed = max(usable_share * @tolerance, formula.far_rounding(point))
   point.distance_to_segment(@start, @end) <= allowed
 }
