@@ -55,6 +55,13 @@ test "a hairpin on a very narrow conic is followed to its tip" {
   check_edge(map, Position(-1.0, 45.0), Position(9.0, 44.65), 1e-3)
 }
 
+test "a hairpin's tip is drawn, even if it's only just after the start of a long edge" {
+  map = Projection.conic(Position(0.0, 0.0), -89.999, 89.999)
+  tip = Position(0.0, 26.0)
+  line = map.project_line([travel(tip, 90.0, -0.027), travel(tip, 90.0, 57.0)])
+  expect is_within(drawn_points(line), map.project(tip), 0.001)
+}
+
 test "an edge that's far up a very narrow conic meets a fine tolerance" {
   map = Projection.conic(Position(0.0, -60.0), -89.99, 89.99)
   check_edge(map, Position(-5.0, 0.03), Position(5.0, 0.03), 1e-8)
