@@ -185,6 +185,21 @@ test "a short edge meets any tolerance, anywhere on any map" (seed: u32) {
   check_course(map, position, bearing, reach, reach, 10.0.pow(between(edit rng, -9.0, -4.0)))
 }
 
+test "a long edge meets its tolerance near either end, even where it turns there" (seed: u32) {
+  var rng = random.new(seed)
+  kind = each(Kind.all)
+  for _ in 0..10 {
+    map = any_stretched_projection(edit rng, kind)
+    position = awkward_position(edit rng, map.center)
+
+    // Heading due east or west, an edge is as near to a pole as it gets.
+    bearing = [90.0, 270.0, between(edit rng, 0.0, 360.0)][rng.below(3)]
+    (short, long) = (10.0.pow(between(edit rng, -3.0, 0.0)), between(edit rng, 1.0, 120.0))
+    (behind, ahead) = if rng.below(2) == 0 { (short, long) } else { (long, short) }
+    check_course(map, position, bearing, behind, ahead, 10.0.pow(between(edit rng, -6.0, -2.0)))
+  }
+}
+
 // Half of these conics have parallels near opposite poles, which makes a map very tall and narrow.
 fn any_stretched_projection(edit rng: random.Rng, kind: Kind) -> Projection {
   map = any_projection(edit rng, kind)
