@@ -53,6 +53,11 @@ fn Segment.follows(self, formula: Formula, from: Sample, to: Sample) -> Bool {
     return @follows(formula, from, middle) and @follows(formula, middle, to)
   }
 
+  // A very narrow conic magnifies the parabola's error enough to hide the tip of a hairpin.
+  if turning_place(formula, from.place, to.place) is some(tip) {
+    if not @is_near(formula, formula.forward(tip)) { return false }
+  }
+
   // A parabola lies inside the triangle of its two ends and the corner where their tangents meet.
   corner = Point {
     x: 2.0 * middle.point.x - (from.point.x + to.point.x) / 2.0,
@@ -60,6 +65,18 @@ fn Segment.follows(self, formula: Formula, from: Sample, to: Sample) -> Bool {
   }
 
   @is_near(formula, from.point) and @is_near(formula, corner) and @is_near(formula, to.point)
+}
+
+// Where a short arc stops nearing a singularity and turns away, if that's between its ends. It's
+// mixed from the ends, so that rounding can't put it off the arc or across the seam.
+fn turning_place(formula: Formula, from: Vector, to: Vector) -> Vector? {
+  singularity = try formula.nearest_singularity(from)
+  from_weight = singularity.dot(from) - from.dot(to) * singularity.dot(to)
+  to_weight = singularity.dot(to) - from.dot(to) * singularity.dot(from)
+  if from_weight <= 0.0 or to_weight <= 0.0 { return none }
+
+  share = to_weight / (from_weight + to_weight)
+  from.times(1.0 - share).plus(to.times(share)).unit()
 }
 
 fn Segment.is_near(self, formula: Formula, point: Point) -> Bool {
