@@ -5,7 +5,10 @@
 - **Is a pole a singularity of the conic?** Here it is, since the conic stretches a pole into an arc. So neither Mercator nor the conic can be centered on a pole.
 - **What path does an edge take?** Here it's the shorter arc of the great circle, and not a rhumb line or a parallel.
 - **What makes one projection rank above another?** Here it's showing more of the places, and then distorting them less.
-- **Should an edge be refused if its ends are too nearly opposite for the tolerance?** Here it's drawn, and can miss rule 4. With ends 0.0000012° short of opposite, one was 3.7e-9 off at a tolerance of 1e-9. The last digit of a longitude moves such a curve as far, so README.md states the limit.
+- **Should an edge be refused if its ends are too nearly opposite for the tolerance?** Here it's drawn, and can miss rule 4. With ends 0.0000012° short of opposite, one was 2e-8 radii off on the globe, or 13 cm on the Earth, which a map then stretches. The last digit of a longitude moves such a curve about as far, so README.md states the limit.
+- **Should two maps that omit different places be compared only on those that both show?** Here each is rated on all that it shows, which can go against rule 6. For (0, 90), (-70, 40), (-120, -60) and (40, 40), the orthographic omits the third and Mercator the first. The orthographic ranks higher, though Mercator has half its error on the two that both show. Comparing in pairs could put three maps in a circle, and only using what all of them show could leave no places.
+- **Should an edge from pole to pole be drawn if both ends have the same longitude?** Here it's refused as opposite, and its whole line with it, so the world's bounding box needs a position on the equator in each side.
+- **Should a caller be able to read a conic's parallels, or see which candidate a rating is for?** Here a projection shows only its kind and center, and can't be compared with `==`. So a fitted conic's parallels aren't available, and ranked conics with one center can only be told apart by what they draw.
 
 ## Rules that must always hold
 1. If I project a visible point and invert it, I get my point back, within the stated tolerance.

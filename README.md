@@ -57,9 +57,9 @@ There are two demos. `stet build demo/main.stet -o tmp/flight` builds one that c
 
 **Lines.** Each edge is the shorter arc of a great circle, so to draw a parallel, give a position every degree or two. What's drawn is within `tolerance` of the true curve. That's 0.001 radii by default, and can be as fine as 1e-9. Far out on a stereographic map, rounding limits it to about 1e-14 times the square of the distance from the center. If an edge's ends are d degrees short of opposite, rounding can also move it by up to 1e-13 / d radii on the globe, which the map then stretches, so add a position between such ends. Each vertex's `source` says whether it's an `:original` (with its index), a `:bend`, or a `:cut` at the horizon, the seam or a singularity. Rings are cut like any other line, and aren't closed up again for filling.
 
-**Ranking.** The map that omits the fewest places comes first, and then the least distorted. The goal is `:overall` (the default), `:area` or `:angle`.
+**Ranking.** The map that omits the fewest places comes first, and then the least distorted. The goal is `:overall` (the default), `:area` or `:angle`. Each map is rated on the places that it shows, so two that omit as many may be compared on different places.
 
-A line of a million vertices takes under a second, and so does ranking a million places.
+A line of a million short edges takes under a second, and so does ranking a million places. Long edges need bends, and a million of those take up to about ten seconds at the default tolerance.
 
 ## What's proved
 These hold for every call that returns. Each says where its proof stops.
@@ -72,7 +72,7 @@ These hold for every call that returns. Each says where its proof stops.
 
 **Lines**
 - Every visible vertex of a line is in the result once, in its original order, at the point that `project` gives it. Every other one is listed with its reason, and no piece is empty.
-- No piece jumps over an omitted vertex. That a line also breaks at the seam, or at a singularity between two visible vertices, is only tested.
+- No piece joins the visible vertices on either side of an omitted one. That a line also breaks at the seam, or at a singularity between two visible vertices, is only tested.
 - `project_line` hands your tolerance, unchanged, to the code that draws each edge. That the drawing meets it is only tested.
 - A line is refused exactly when its tolerance isn't at least 1e-9, or an edge's ends were found to be opposite, and the failure names that edge. Finding those is only tested.
 
@@ -86,7 +86,7 @@ These hold for every call that returns. Each says where its proof stops.
 All the trigonometry is, mostly on generated input that leans toward the poles, the seam and the horizon.
 - The coordinates, against Snyder's worked examples, and the round trip's tolerance.
 - Which places are hidden or singular, against plain spherical geometry, and both sides of the horizon and of each map's edge.
-- Bending and breaking, against a slow model that projects a line point by point. Edges along the horizon or the seam are compared with the rim of the disk or the straight meridian instead. That bending always finishes isn't proved either.
+- Bending and breaking, against a slow model that projects a line point by point. Edges along the horizon or the seam are compared with the rim of the disk or the straight meridian instead. Fine tolerances and very narrow conics are checked at positions along an edge. That bending always finishes isn't proved either.
 - That a line is drawn just as its edges are one by one, and that each cut is on the boundary that it names.
 - Distortion, against the stretch of a tiny projected cross.
 - A ranking's errors, that maps which distort alike tie, that a full tie keeps your order, and the fitted centers and parallels.
