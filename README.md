@@ -59,7 +59,7 @@ There are two demos. `stet build demo/main.stet -o tmp/flight` builds one that c
 
 **Ranking.** The map that omits the fewest places comes first, and then the least distorted. The goal is `:overall` (the default), `:area` or `:angle`. Each map is rated on the places that it shows, so two that omit as many may be compared on different places.
 
-A line of a million short edges takes under a second, and so does ranking a million places. Long edges need bends, and a million of those take up to about ten seconds at the default tolerance.
+A line of a million short edges takes under a second, and so does ranking a million places. Long edges need bends, and a million of those can take ten seconds or more at the default tolerance.
 
 ## What's proved
 These hold for every call that returns. Each says where its proof stops.
