@@ -55,7 +55,7 @@ There are two demos. `stet build demo/main.stet -o tmp/flight` builds one that c
 
 **The round trip.** Inverting a projected position gives one within 0.00001° of it along the globe, which is about a meter. More than 1° from a horizon or singularity, it's within 1e-9°.
 
-**Lines.** Each edge is the shorter arc of a great circle, so to draw a parallel, give a position every degree or two. What's drawn is within `tolerance` of the true curve. That's 0.001 radii by default, and can be as fine as 1e-9. Far out on a stereographic map, rounding limits it to about 1e-14 times the square of the distance from the center. If an edge's ends are d degrees short of opposite, rounding can also move it by up to 1e-13 / d radii on the globe, which the map then stretches, so add a position between such ends. Each vertex's `source` says whether it's an `:original` (with its index), a `:bend`, or a `:cut` at the horizon, the seam or a singularity. Rings are cut like any other line, and aren't closed up again for filling.
+**Lines.** Each edge is the shorter arc of a great circle, so to draw a parallel, give a position every degree or two. An edge whose ends have the same longitude follows that meridian, even from pole to pole. Any other with opposite ends is refused. What's drawn is within `tolerance` of the true curve. That's 0.001 radii by default, and can be as fine as 1e-9. Far out on a stereographic map, rounding limits it to about 1e-14 times the square of the distance from the center. If an edge's ends have different longitudes and are d degrees short of opposite, rounding can also move it by up to 1e-13 / d radii on the globe, which the map then stretches, so add a position between such ends. Each vertex's `source` says whether it's an `:original` (with its index), a `:bend`, or a `:cut` at the horizon, the seam or a singularity. Rings are cut like any other line, and aren't closed up again for filling.
 
 **Ranking.** The map that omits the fewest places comes first, and then the least distorted. The goal is `:overall` (the default), `:area` or `:angle`. Each map is rated on the places that it shows, so two that omit as many may be compared on different places.
 
@@ -74,7 +74,7 @@ These hold for every call that returns. Each says where its proof stops.
 - Every visible vertex of a line is in the result once, in its original order, at the point that `project` gives it. Every other one is listed with its reason, and no piece is empty.
 - No piece joins the visible vertices on either side of an omitted one. That a line also breaks at the seam, or at a singularity between two visible vertices, is only tested.
 - `project_line` hands your tolerance, unchanged, to the code that draws each edge. That the drawing meets it is only tested.
-- A line is refused exactly when its tolerance isn't at least 1e-9, or an edge's ends were found to be opposite, and the failure names that edge. Finding those is only tested.
+- A line is refused exactly when its tolerance isn't at least 1e-9, or an edge's ends have different longitudes and were found to be opposite, and the failure names that edge. Finding opposite ends is only tested.
 
 **Rankings**
 - A rating lists exactly the places that its map can't show, and has errors unless that's all of them.

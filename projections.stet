@@ -12,7 +12,7 @@ import ./formulas/distortion as distortions
 import ./formulas/formula as formulas { Formula }
 import ./formulas/mercator { Mercator }
 import ./geometry/point as points
-import ./geometry/position as positions { from_vector, to_vector }
+import ./geometry/position as positions { from_vector, on_equator, to_vector }
 import ./geometry/vector { Vector }
 import ./lines/clip
 import ./lines/edge { are_opposite, draw_edge }
@@ -148,7 +148,8 @@ pub LineError is Shown {
   }
 }
 
-// Projects a line whose edges are the shorter arcs of great circles. It's cut into pieces at the
+// Projects a line whose edges are the shorter arcs of great circles. An edge whose ends have the
+// same longitude follows that meridian, even from pole to pole. The line is cut into pieces at the
 // horizon, the seam and any singularity, and gets vertices wherever a straight segment would be
 // more than `tolerance` from its curve.
 pub fn Projection.project_line(
@@ -173,18 +174,20 @@ pub fn Projection.project_line(
 
   // Every edge is handed on to be drawn, with the tolerance that was asked for.
   claim if succeeds { draw_edge.calls.size == max(positions.size - 1, 0) }
-  claim before draw_edge(_, _, _, _, used) { used == tolerance }
+  claim before draw_edge(_, _, _, _, _, used) { used == tolerance }
 
   // A line is refused only for its tolerance, or for an edge that could go any way.
   claim succeeds
     == (tolerance >= finest_tolerance and every i in 1..positions.size {
-      not are_opposite(@place_of(positions[i - 1]), @place_of(positions[i]))
+      positions[i - 1].longitude == positions[i].longitude
+        or not are_opposite(@place_of(positions[i - 1]), @place_of(positions[i]))
     })
 
   // The failure says which of those it was, and names an edge that's at fault.
   claim (fails :bad_tolerance(_)) == not (tolerance >= 1e-9)
   claim if fails :opposite_ends(i) {
     0 <= i < positions.size - 1
+      and positions[i].longitude != positions[i + 1].longitude
       and are_opposite(@place_of(positions[i]), @place_of(positions[i + 1]))
   }
 
@@ -199,9 +202,13 @@ pub fn Projection.project_line(
 
     place = @place_of(position)
     if index > 0 {
-      from = @place_of(positions[index - 1])
-      if are_opposite(from, place) { fail :opposite_ends(index - 1) }
-      draw_edge(edit pen, @formula, from, place, tolerance)
+      previous = positions[index - 1]
+      from = @place_of(previous)
+      if previous.longitude != position.longitude and are_opposite(from, place) {
+        fail :opposite_ends(index - 1)
+      }
+
+      draw_edge(edit pen, @formula, from, @waypoint(previous, position), place, tolerance)
     }
 
     if @formula.obstacle(place) is some(obstacle) {
@@ -212,6 +219,14 @@ pub fn Projection.project_line(
   }
 
   Line { pieces: pen.into_pieces(), omitted }
+}
+
+// Where an edge crosses the equator, if it follows a meridian from near one pole to near the other.
+// Rounding sways the arc between such ends well before they count as opposite, so this takes in any
+// that are within a degree of it.
+fn Projection.waypoint(self, from: Position, to: Position) -> Vector? {
+  if from.longitude != to.longitude or (from.latitude - to.latitude).abs() < 179.0 { return none }
+  @place_of(on_equator(from))
 }
 
 fn Projection.place_of(self, position: Position) -> Vector {

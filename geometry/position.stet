@@ -36,6 +36,9 @@ pub fn Position.degrees_to(self, other: Position) -> F64 {
   to_vector(self, 0.0).angle_to(to_vector(other, 0.0)).to_degrees()
 }
 
+// Where a position's meridian crosses the equator.
+pub fn on_equator(position: Position) -> Position { Position { ..position, latitude: 0.0 } }
+
 // The position on a globe that's turned so that `meridian` is at longitude 0.
 pub fn to_vector(position: Position, meridian: F64) -> Vector {
   Vector.at(wrap_longitude(position.longitude - meridian), position.latitude)

@@ -60,6 +60,11 @@ pub fn Vector.direction(self) -> Vector? {
 // The middle of the shorter arc between two places, which mustn't be opposite.
 pub fn Vector.halfway_to(self, other: Vector) -> Vector { @plus(other).unit() }
 
+// Moves a place that's on the equator along its meridian, to a latitude in radians.
+pub fn Vector.raised_to(self, latitude: F64) -> Vector {
+  Vector { ..@times(latitude.cos()), z: latitude.sin() }
+}
+
 // The length of the straight line through the globe. For places that are close together, it's the
 // angle between them in radians.
 pub fn Vector.distance_to(self, other: Vector) -> F64 { @minus(other).length() }

@@ -24,18 +24,25 @@ pub fn Sample.new(formula: Formula, place: Vector) -> Sample {
 }
 
 // Draws the vertices that are needed between two samples, which have no boundary between them.
-pub fn draw_bends(edit pen: Pen, formula: Formula, start: Sample, end: Sample, tolerance: F64) {
+// `middle` is halfway along the arc.
+pub fn draw_bends(
+  edit pen: Pen,
+  formula: Formula,
+  start: Sample,
+  middle: Sample,
+  end: Sample,
+  tolerance: F64,
+) {
   claim identical(pen.originals(), (old pen).originals())
   claim pen.last_joined() == (old pen).last_joined()
 
-  middle = halfway(formula, start, end)
   segment = Segment { start: start.point, end: end.point, tolerance }
   if segment.follows(formula, start, middle) and segment.follows(formula, middle, end) { return }
 
   // allow(may-not-terminate): each call halves the arc, and a short enough one is within the tolerance.
-  draw_bends(edit pen, formula, start, middle, tolerance)
+  draw_bends(edit pen, formula, start, halfway(formula, start, middle), middle, tolerance)
   pen.draw_to(Vertex { point: middle.point, source: :bend })
-  draw_bends(edit pen, formula, middle, end, tolerance)
+  draw_bends(edit pen, formula, middle, halfway(formula, middle, end), end, tolerance)
 }
 
 fn halfway(formula: Formula, from: Sample, to: Sample) -> Sample {

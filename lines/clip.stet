@@ -1,5 +1,5 @@
 // Finds the parts of an edge that a map can draw without a break. An edge is the shorter arc of the
-// great circle through two places, which mustn't be opposite each other.
+// great circle through two places. If they're opposite, it needs a third to say which way it goes.
 
 import ../formulas/formula { Formula }
 import ../geometry/vector { Vector }
@@ -16,9 +16,10 @@ pub type Boundary = horizon | seam | singularity
 // An end of a span. If it isn't a cut, it's one of the edge's own ends.
 pub data End { place: Vector, cut: Boundary? = none }
 
-pub data Span { start: End, end: End }
+// `middle` is only given where the ends may be too nearly opposite to work it out from.
+pub data Span { start: End, end: End, middle: Vector? = none }
 
-// Returns the spans in their order along the edge.
+// Returns the spans in their order along an edge, whose ends mustn't be opposite.
 pub fn spans(formula: Formula, from: Vector, to: Vector) -> List<Span> {
   claim if formula.shows(from) and not formula.shows(to) {
     result.last() is some(span) and span.end.cut is not none
@@ -26,6 +27,22 @@ pub fn spans(formula: Formula, from: Vector, to: Vector) -> List<Span> {
 
   visible = visible_spans(formula, from, to)
   if formula.has_seam() { visible.flat_map(span => split_at_seam(span)) } else { visible }
+}
+
+// The same for an edge that follows a meridian through `equator`, whose ends may be opposite. Each
+// half is clipped as an edge of its own.
+pub fn meridian_spans(formula: Formula, from: Vector, equator: Vector, to: Vector) -> List<Span> {
+  claim if formula.shows(from) and not formula.shows(to) {
+    result.last() is some(span) and span.end.cut is not none
+  }
+
+  (before, after) = (spans(formula, from, equator), spans(formula, equator, to))
+  if not formula.shows(equator) { return before + after }
+
+  // The equator isn't one of the line's vertices, so the two spans that meet there become one.
+  (start, end) = (before[before.size - 1].start, after[0].end)
+  middle = equator.raised_to((start.place.latitude() + end.place.latitude()) / 2.0)
+  before[..before.size - 1] + [Span { start, end, middle }] + after[1..]
 }
 
 // What a map can't show is one circular cap, or two opposite ones. An edge is less than half of a

@@ -17,15 +17,28 @@ pub fn are_opposite(from: Vector, to: Vector) -> Bool {
   from.plus(to).length() < opposite_slack.to_radians()
 }
 
-// Draws everything but the edge's own two ends, which mustn't be opposite.
-pub fn draw_edge(edit pen: Pen, formula: Formula, from: Vector, to: Vector, tolerance: F64) {
+// Draws everything but the edge's own two ends. They can only be opposite if the edge follows a
+// meridian, and `waypoint` says where that crosses the equator.
+pub fn draw_edge(
+  edit pen: Pen,
+  formula: Formula,
+  from: Vector,
+  waypoint: Vector?,
+  to: Vector,
+  tolerance: F64,
+) {
   claim identical(pen.originals(), (old pen).originals())
   claim pen.last_joined() is none or pen.last_joined() == (old pen).last_joined()
 
   // The pen is lifted on the way to a hidden place.
   claim if formula.shows(from) and not formula.shows(to) { pen.last_joined() is none }
 
-  for span in clip.spans(formula, from, to) { draw_span(edit pen, formula, span, tolerance) }
+  spans = match waypoint {
+    some(equator) => clip.meridian_spans(formula, from, equator, to)
+    none => clip.spans(formula, from, to)
+  }
+
+  for span in spans { draw_span(edit pen, formula, span, tolerance) }
 }
 
 fn draw_span(edit pen: Pen, formula: Formula, span: Span, tolerance: F64) {
@@ -42,7 +55,8 @@ fn draw_span(edit pen: Pen, formula: Formula, span: Span, tolerance: F64) {
     pen.draw_to(Vertex { point: start.point, source: :cut(boundary) })
   }
 
-  draw_bends(edit pen, formula, start, end, tolerance)
+  middle = Sample(formula, span.middle else start.place.halfway_to(end.place))
+  draw_bends(edit pen, formula, start, middle, end, tolerance)
 
   if span.end.cut is some(boundary) {
     pen.draw_to(Vertex { point: end.point, source: :cut(boundary) })

@@ -1,6 +1,7 @@
 import math { pi }
-import projections { Kind, Line, Omission, Point, Position, Projection }
+import projections { Kind, Line, Omission, Point, Position, Projection, Vertex }
 import ./globe { gap }
+import ./tracing { is_within }
 
 fn draw(kind: Kind, coordinates: [(F64, F64)]) -> Line {
   positions = coordinates.map(((longitude, latitude)) => Position(longitude, latitude))
@@ -89,6 +90,73 @@ test "an edge between two singular ends still has its middle drawn" {
 test "an edge between opposite places is refused, since it could go any way" {
   kind = each(Kind.all)
   expect draw(kind, [(0.0, 0.0), (10.1, 20.0), (-169.9, -20.0)]) fails :opposite_ends(1)
-  expect draw(kind, [(0.0, -90.0), (0.0, 90.0)]) fails :opposite_ends(0)
+  expect draw(kind, [(10.0, 20.0), (-170.0, -20.0)]) fails :opposite_ends(0)
+  expect draw(kind, [(30.0, -90.0), (40.0, 90.0)]) fails :opposite_ends(0)
+  expect draw(kind, [(-180.0, -90.0), (180.0, 90.0)]) fails :opposite_ends(0)
   expect draw(kind, [(0.0, 0.0), (179.99999, 0.0)]) succeeds
+}
+
+test "longitudes are compared as their positions hold them, whatever the map's center" {
+  map = Projection(each(Kind.all), Position(each(0.0, 100.0, 180.0), 20.0))
+  south = Position(0.0, -90.0)
+  expect map.project_line([south, Position(1e-20, 90.0)]) fails :opposite_ends(0)
+  expect map.project_line([south, Position(each(0.0, -0.0, 360.0, -360.0), 90.0)]) succeeds
+}
+
+// Expects that a piece runs between two points, which are given to six decimals.
+fn check_ends(piece: [Vertex], start: (F64, F64), end: (F64, F64)) {
+  for (vertex, (x, y)) in [(piece[0], start), (piece[piece.size - 1], end)] {
+    expect vertex.point.x.is_near(x, 5e-7) and vertex.point.y.is_near(y, 5e-7)
+  }
+}
+
+test "the box around the world is the two edges of a Mercator map" {
+  box = [(-180.0, -90.0), (180.0, -90.0), (180.0, 90.0), (-180.0, 90.0), (-180.0, -90.0)]
+  line = draw(:mercator, box)
+  expect outline(line) == "singularity singularity | singularity singularity"
+  check_ends(line.pieces[0], (3.141593, -11.649129), (3.141593, 11.649129))
+  check_ends(line.pieces[1], (-3.141593, 11.649129), (-3.141593, -11.649129))
+  expect line.omitted == List.filled_by(5, index => Omission { index, obstacle: :singularity })
+}
+
+test "an edge from pole to pole follows its meridian, even from just short of a pole" {
+  (south, longitude) = each((-90.0, 30.0), (-89.9999999, 390.0))
+  line = draw(:orthographic, [(30.0, south), (longitude, 90.0)])
+  expect outline(line) == "0 1"
+  check_ends(line.pieces[0], (0.0, -1.0), (0.0, 1.0))
+  expect is_within([line.pieces[0].map(vertex => vertex.point)], Point { x: 0.5, y: 0.0 }, 0.001)
+}
+
+test "a meridian behind the globe leaves only its two poles" {
+  line = draw(:orthographic, [(120.0, -90.0), (120.0, 90.0)])
+  expect outline(line) == "0 | 1" and line.omitted.is_empty()
+  expect line.pieces.map(piece => piece.size) == [1, 1]
+  check_ends(line.pieces[0], (0.0, -1.0), (0.0, -1.0))
+  check_ends(line.pieces[1], (0.0, 1.0), (0.0, 1.0))
+}
+
+test "a meridian stops at the horizon" {
+  map = Projection(:orthographic, Position(0.0, 45.0))
+  line = map.project_line([Position(0.0, 90.0), Position(0.0, -90.0)])
+  expect outline(line) == "0 horizon"
+  check_ends(line.pieces[0], (0.0, 0.707107), (0.0, -1.0))
+  expect line.omitted == [Omission { index: 1, obstacle: :hidden_side }]
+}
+
+test "a meridian that meets the horizon on the equator ends in a cut, and not in a bend" {
+  map = Projection(:orthographic, Position(0.0, each(90.0, 45.0)))
+  (north, south) = (Position(90.0, 90.0), Position(90.0, -90.0))
+  expect outline(map.project_line([north, south])) == "0 horizon"
+  expect outline(map.project_line([south, north])) == "horizon 1"
+}
+
+test "a meridian breaks at the stereographic's far point, on the equator or off it" {
+  map = Projection(:stereographic, Position(0.0, each(0.0, 0.001, -0.001, 40.0, -89.0)))
+  line = map.project_line([Position(180.0, -90.0), Position(180.0, 90.0)])
+  expect outline(line) == "0 singularity | singularity 1"
+}
+
+test "a whole meridian that's drawn straight gets no bends" {
+  line = draw(each(Kind.all), [(0.0, -90.0), (0.0, 90.0)])
+  expect line.pieces.map(piece => piece.size) == [2]
 }
