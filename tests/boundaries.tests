@@ -16,6 +16,13 @@ test "the equator is a circle when it's seen from above a pole" {
   check_rim(map, equator, 360.0, each(1e-3, 1e-6))
 }
 
+test "a whole meridian that's on the horizon is half of the rim" {
+  (middle, side) = (each(0.0, 10.1, -135.0), each(1.0, -1.0))
+  map = Projection(:orthographic, Position(middle, 0.0))
+  ends = [-90.0, 90.0].map(latitude => Position(middle + side * 90.0, latitude))
+  check_rim(map, ends, 180.0, each(1e-3, 1e-6))
+}
+
 test "an edge along any horizon follows the rim of the disk" (seed: u32) {
   var rng = random.new(seed)
   map = any_projection(edit rng, :orthographic)
@@ -46,7 +53,7 @@ test "an edge along any seam is drawn from end to end, and doesn't cross the map
   var rng = random.new(seed)
   map = any_projection(edit rng, each(Kind.mercator, Kind.conic))
   (from, to) = (on_the_seam(edit rng, map), on_the_seam(edit rng, map))
-  if (from.latitude - to.latitude).abs() > 179.99999 { return }
+  if from.longitude != to.longitude and (from.latitude - to.latitude).abs() > 179.99999 { return }
 
   var length = 0.0
   for piece in map.project_line([from, to]).pieces {

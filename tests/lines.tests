@@ -200,6 +200,96 @@ test "a long edge meets its tolerance near either end, even where it turns there
   }
 }
 
+test "a whole meridian is drawn as it would be with a position on the equator" (seed: u32) {
+  set_time_limit(120s)
+  var rng = random.new(seed)
+  map = any_meridian_map(edit rng, each(Kind.all))
+  (from, to) = whole_meridian(edit rng, map.center)
+  halves = [from, Position(from.longitude, 0.0), to]
+  tolerance = any_tolerance(edit rng, map, halves)
+
+  line = map.project_line([from, to], tolerance)
+  (whole, halved) = (drawn_points(line), drawn_points(map.project_line(halves, tolerance)))
+  check_within(whole, halved, tolerance)
+  check_within(halved, whole, tolerance)
+
+  // It's broken in the same way, and the equator leaves no trace in the sources.
+  expect whole.size == halved.size
+  for piece in line.pieces {
+    for i, vertex in piece { expect (vertex.source == :bend) == (0 < i < piece.size - 1) }
+  }
+
+  sources = line.pieces.flat_map(piece => piece).map(vertex => vertex.source)
+  for index, end in [from, to] {
+    expect sources.has(:original(index)) == (map.obstacle(end) is none)
+  }
+}
+
+// This knows the meridian by its longitude alone, and doesn't go by how any other line is drawn.
+test "a whole meridian passes each visible position that has its longitude" (seed: u32) {
+  var rng = random.new(seed)
+  map = any_meridian_map(edit rng, each(Kind.all))
+  (from, to) = whole_meridian(edit rng, map.center)
+  check_meridian(map, from, to, any_tolerance(edit rng, map, [from, to]))
+}
+
+test "a meridian that's cut a hair from its pole still meets the finest tolerance" {
+  set_time_limit(120s)
+  (latitude, longitude, north) =
+    each((6e-13, 30.0, 90.0), (1e-9, 0.001, 90.0), (1e-9, 1e-6, 89.99999))
+  map = Projection(:orthographic, Position(0.0, latitude))
+  check_meridian(map, Position(longitude, -90.0), Position(longitude, north), 1e-9)
+}
+
+test "a meridian that's only just behind the horizon isn't drawn, though both its ends show" {
+  map = Projection(:orthographic, Position(0.0, 0.0))
+  ends = [-90.0, each(90.0, 89.9999999, 89.99999)].map(latitude => Position(90.000001, latitude))
+  line = map.project_line(ends)
+  expect line.omitted.is_empty() and line.pieces.size == 2
+  expect drawn_points(line).all(piece => piece.all(point => point.y.abs().is_near(1.0, 1e-9)))
+}
+
+// Half of the azimuthal maps have both poles on or near their horizon, or their far point on or
+// near the equator.
+fn any_meridian_map(edit rng: random.Rng, kind: Kind) -> Projection {
+  map = any_stretched_projection(edit rng, kind)
+  if kind is :mercator | :conic or rng.below(2) == 0 { return map }
+
+  latitude = between(edit rng, -1.0, 1.0) * 10.0.pow(between(edit rng, -15.0, -2.0))
+  Projection(kind, Position(map.center.longitude, latitude))
+}
+
+// The ends of a meridian, in either order. Each is at its pole, or up to a degree short of it.
+fn whole_meridian(edit rng: random.Rng, center: Position) -> (Position, Position) {
+  longitude = awkward_position(edit rng, center).longitude
+  side = if rng.below(2) == 0 { 1.0 } else { -1.0 }
+  ends = [side, -side].map(sign => {
+    lack = if rng.below(2) == 0 { 0.0 } else { 10.0.pow(between(edit rng, -14.0, 0.0)) }
+    Position(longitude, sign * (90.0 - lack))
+  })
+
+  (ends[0], ends[1])
+}
+
+fn check_meridian(map: Projection, from: Position, to: Position, tolerance: F64) {
+  drawn = drawn_points(map.project_line([from, to], tolerance))
+  for step in 1..22 {
+    latitude = from.latitude + (to.latitude - from.latitude) * F64(step) / 22.0
+    point = map.project(Position(from.longitude, latitude)) catch _ { continue }
+    expect is_within(drawn, point, tolerance)
+  }
+}
+
+// Expects that each vertex, and the middle of each segment, is near the other polylines.
+fn check_within(polylines: Polylines, others: Polylines, distance: F64) {
+  for piece in polylines {
+    for i, point in piece {
+      expect is_within(others, point, distance)
+      expect is_within(others, halfway(piece[max(i - 1, 0)], point), distance)
+    }
+  }
+}
+
 // Half of these conics have parallels near opposite poles, which makes a map very tall and narrow.
 fn any_stretched_projection(edit rng: random.Rng, kind: Kind) -> Projection {
   map = any_projection(edit rng, kind)
@@ -234,13 +324,16 @@ fn check_course(
   }
 }
 
-// No edge of it has opposite ends.
+// No edge of it has opposite ends, unless it's a meridian.
 fn awkward_line(edit rng: random.Rng, center: Position) -> List<Position> {
   var positions = List<Position>()
   for _ in 0..12 {
     next = awkward_position(edit rng, center)
     if positions.last() is some(last) and degrees_between(last, next) > 179.99999 { continue }
     positions.push(next)
+    if next.latitude.abs() > 89.0 and rng.below(2) == 0 {
+      positions.push(Position(next.longitude, -next.latitude))
+    }
   }
 
   positions
