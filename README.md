@@ -40,6 +40,7 @@ There are two demos. `stet build demo/main.stet -o tmp/flight` builds one that c
 | `Projection(kind, center)` | Makes a `:mercator`, `:conic`, `:stereographic` or `:orthographic` map | `:center_at_pole` |
 | `Projection.conic(center, first, second)` | Makes a conic with two standard parallels | That, or `:bad_parallel` |
 | `Projection.fitted(kind, places)` | Chooses the center and parallels for you | `NoPlaces` |
+| `map.kind`, `map.center`, `map.parallels` | Say which map it is. `parallels` is a conic's pair in degrees, and none for the other kinds | |
 | `map.project(position)` | Returns a `Point` | `:hidden_side`, `:singularity` |
 | `map.obstacle(position)` | Returns that reason, or none if the position is visible | |
 | `map.invert(point)` | Returns a `Position` | `:off_map`, `:singularity` |
@@ -50,6 +51,8 @@ There are two demos. `stet build demo/main.stet -o tmp/flight` builds one that c
 | `rank_among(maps, places, goal)` | The same for your own maps | |
 
 **Coordinates.** The center is at (0, 0), where x grows to the east and y to the north. The unit is the sphere's radius, so multiply by 6,371 for kilometers. Mercator and the conic keep the poles as their axis, and their seam is the meridian opposite the center.
+
+**A conic's parallels.** Read them with `if map.parallels is some((first, second))`. They're the two that you gave, in your order, or the center's latitude twice if you gave none. A fitted conic has the southern one first. `Projection.conic(map.center, first, second)` makes the same map again.
 
 **What isn't visible.** The orthographic hides what's beyond its horizon. The singularities are both poles for Mercator and the conic, and the point opposite the center for the stereographic. A place within 0.001° of one counts as being at it.
 

@@ -58,13 +58,24 @@ pub SetupError is Shown {
   }
 }
 
-pub type Projection { pub readonly kind: Kind, pub readonly center: Position, formula: Formula }
+// The kind, the center and the parallels say which map it is.
+pub type Projection {
+  pub readonly kind: Kind,
+  pub readonly center: Position,
+  // A conic's two standard parallels, in degrees. The other kinds have none.
+  pub readonly parallels: (F64, F64)?,
+  formula: Formula,
+}
   claim @kind == kind_of(@formula)
+  claim (@parallels is not none) == (@kind == :conic)
 
 // The center is drawn at (0, 0), with no distortion. Mercator and the conic keep north up, and
-// can't be centered on a pole. This conic has one standard parallel, which is the center's.
+// can't be centered on a pole. Both of this conic's standard parallels are the center's.
 pub fn Projection.new(kind: Kind, center: Position) -> Projection fails SetupError {
   claim if succeeds { result.kind == kind and identical(result.center, center) }
+  claim if succeeds and kind == :conic {
+    identical(result.parallels, some((center.latitude, center.latitude)))
+  }
 
   middle = Vector.at(0.0, center.latitude)
   formula: Formula = match kind {
@@ -74,13 +85,18 @@ pub fn Projection.new(kind: Kind, center: Position) -> Projection fails SetupErr
     :orthographic => :orthographic(Orthographic { center: middle })
   }
 
-  centered(kind, center, formula)
+  parallels = if kind == :conic { some((center.latitude, center.latitude)) } else { none }
+  centered(kind, center, parallels, formula)
 }
 
 // An equal-area conic with no distortion along two standard parallels, given in degrees.
 pub fn Projection.conic(center: Position, first_parallel: F64, second_parallel: F64) -> Projection
     fails SetupError {
   claim if succeeds { result.kind == :conic and identical(result.center, center) }
+  claim if succeeds {
+    identical(result.parallels, some((first_parallel, second_parallel)))
+  }
+
   claim (fails :bad_parallel(_))
     == not (first_parallel.abs() <= 89.999 and second_parallel.abs() <= 89.999)
 
@@ -90,13 +106,15 @@ pub fn Projection.conic(center: Position, first_parallel: F64, second_parallel: 
 
   middle = Vector.at(0.0, center.latitude)
   conic = Conic(middle, Vector.at(0.0, first_parallel), Vector.at(0.0, second_parallel))
-  centered(:conic, center, :conic(conic))
+  centered(:conic, center, (first_parallel, second_parallel), :conic(conic))
 }
 
-fn centered(kind: Kind, center: Position, formula: Formula) -> Projection fails SetupError {
+fn centered(kind: Kind, center: Position, parallels: (F64, F64)?, formula: Formula) -> Projection
+    fails SetupError {
   proved require kind == kind_of(formula)
+  proved require (parallels is not none) == (kind == :conic)
 
-  projection = Projection { kind, center, formula }
+  projection = Projection { kind, center, parallels, formula }
   if projection.obstacle(center) is not none { fail :center_at_pole }
   projection
 }

@@ -69,8 +69,11 @@ test "a fitted map is the one that the rules of thumb give" (seed: u32) {
     (Projection.fitted(kind, places), fit_by_hand(kind, places, position_at(sum)))
   expect degrees_between(fitted.center, expected.center) < 1e-8
 
-  // A conic's parallels only show in how it stretches places.
   if kind != :conic { return }
+  (some(chosen), some(by_hand)) = (fitted.parallels, expected.parallels) else panic("it's a conic")
+  expect chosen.0.is_near(by_hand.0, 1e-12) and chosen.1.is_near(by_hand.1, 1e-12)
+  expect chosen.0 <= chosen.1
+
   for latitude in [-60.0, 0.0, 60.0] {
     place = Position(0.0, latitude)
     scale = expected.distortion(place).max_scale
