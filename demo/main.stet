@@ -10,6 +10,11 @@ fn print_rating(rating: Rating) {
   Console.print("  {name}{rating.omitted.size} omitted, overall error {errors.overall.to_fixed(3)}")
 }
 
+fn print_parallels(map: Projection) {
+  (first, second) = map.parallels else return
+  Console.print("    standard parallels {first.to_fixed(4)} and {second.to_fixed(4)} degrees")
+}
+
 fn print_stop(map: Projection, stop: Stop) {
   name = stop.name.pad_end(15)
   point = map.project(stop.position) catch obstacle { return Console.print("  {name}{obstacle}") }
@@ -39,7 +44,10 @@ fn main() {
 
   ranked = projections.rank(stops.map(stop => stop.position))
   Console.print("The projections, best first:")
-  for rating in ranked { print_rating(rating) }
+  for rating in ranked {
+    print_rating(rating)
+    print_parallels(rating.projection)
+  }
 
   Console.print("On the best one:")
   print_chart(ranked[0].projection, stops)
