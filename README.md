@@ -60,7 +60,7 @@ There are two demos. `stet build demo/main.stet -o tmp/flight` builds one that c
 
 **Lines.** Each edge is the shorter arc of a great circle, so to draw a parallel, give a position every degree or two. An edge whose ends have the same longitude follows that meridian, even from pole to pole. Any other with opposite ends is refused. What's drawn is within `tolerance` of the true curve. That's 0.001 radii by default, and can be as fine as 1e-9. Far out on a stereographic map, rounding limits it to about 1e-14 times the square of the distance from the center. If an edge's ends have different longitudes and are d degrees short of opposite, rounding can also move it by up to 1e-13 / d radii on the globe, which the map then stretches, so add a position between such ends. Each vertex's `source` says whether it's an `:original` (with its index), a `:bend`, or a `:cut` at the horizon, the seam or a singularity. Rings are cut like any other line, and aren't closed up again for filling.
 
-**Ranking.** The map that omits the fewest places comes first, and then the least distorted. The goal is `:overall` (the default), `:area` or `:angle`. Each map is rated on the places that it shows, so two that omit as many may be compared on different places.
+**Ranking.** The map that omits the fewest places comes first, and then the least distorted. The goal is `:overall` (the default), `:area` or `:angle`. Each map is rated on the places that it shows, so two that omit as many may be compared on different places. Adding or removing a candidate never changes the order of the others.
 
 A line of a million short edges takes under a second, and so does ranking a million places. Long edges need bends, and a million of those can take ten seconds or more at the default tolerance.
 
@@ -92,7 +92,7 @@ All the trigonometry is, mostly on generated input that leans toward the poles, 
 - Bending and breaking, against a slow model that projects a line point by point. Edges along the horizon or the seam are compared with the rim of the disk or the straight meridian instead. Fine tolerances and very narrow conics are checked at positions along an edge. That bending always finishes isn't proved either.
 - That a line is drawn just as its edges are one by one, and that each cut is on the boundary that it names.
 - Distortion, against the stretch of a tiny projected cross.
-- A ranking's errors, that maps which distort alike tie, that a full tie keeps your order, and the fitted centers and parallels.
+- A ranking's errors, that maps which distort alike tie, that a full tie keeps your order, that adding or removing a candidate doesn't reorder the others, and the fitted centers and parallels.
 - The tolerances and limits that this page and NOTES.md state, and the example's output. A script runs a million vertices and places, but doesn't judge their times.
 
 ## What's checked at run time

@@ -1,4 +1,4 @@
-import projections { Goal, Kind, Omission, Position, Projection, Rating, rank_among }
+import projections { Goal, Kind, Omission, Position, Projection, Rating, rank, rank_among }
 import random
 import ./globe { any_position, any_projection }
 
@@ -36,6 +36,37 @@ test "a projection doesn't win by hiding a place" {
   places = [Position(0.0, 0.0), Position(120.0, 60.0)]
   ranked = rank_among(all_centered_on(places[0]), places, each(Goal.all))
   expect ranked[3].projection.kind == :orthographic and ranked[3].errors?.overall == 0.0
+}
+
+test "each map is rated on all the places that it shows, whatever its rivals show" {
+  places = [
+    Position(0.0, 90.0),
+    Position(-70.0, 40.0),
+    Position(-120.0, -60.0),
+    Position(40.0, 40.0),
+  ]
+  expect kinds(rank(places)) == [:stereographic, :orthographic, :mercator, :conic]
+
+  // These two omit different places, and Mercator is the better at those that both show.
+  pair = [Kind.mercator, Kind.orthographic].map(kind => Projection.fitted(kind, places))
+  expect kinds(rank_among(each(pair, pair.reversed()), places)) == [:orthographic, :mercator]
+}
+
+test "adding or removing a candidate never reorders the others" (seed: u32, goal: Goal) {
+  var rng = random.new(seed)
+  places = List.filled_by(rng.below(5), _ => any_position(edit rng))
+  candidates = List.filled_by(8, _ => any_projection(edit rng, Kind.all[rng.below(4)]))
+
+  ranked = rank_among(candidates, places, goal).map(rating => identity(rating.projection))
+  for removed in candidates.map(map => identity(map)) {
+    others = candidates.filter(map => identity(map) != removed)
+    expect rank_among(others, places, goal).map(rating => identity(rating.projection))
+      == ranked.filter(map => map != removed)
+  }
+}
+
+fn identity(map: Projection) -> (Kind, Position, (F64, F64)?) {
+  (map.kind, map.center, map.parallels)
 }
 
 test "a place on the horizon is infinitely distorted" {
