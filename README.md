@@ -70,6 +70,8 @@ These hold for every call that returns. Each says where its proof stops.
 **Positions and points**
 - A position is accepted exactly when its longitude is finite and its latitude is from -90 to 90, and one that's in range is kept as it is. Wrapping a longitude is only tested.
 - A projection has the kind and the center that you gave it. A conic's parallels are refused exactly when one isn't from -89.999 to 89.999. Which centers are refused is only tested.
+- Only a conic has parallels. They're exactly the two that you gave, in your order, or the center's latitude twice. Which ones a fitted conic chooses, and that the southern one is first, is only tested.
+- A conic that you make from another's center and parallels is identical to it. That making it is never refused is only tested.
 - `project` and `distortion` fail exactly when `obstacle` gives a reason, and with that reason. It's `:hidden_side` on the orthographic, and `:singularity` on the others. That it gives one for the right places is only tested.
 - `invert` refuses a point that isn't finite. Which other points it refuses is only tested.
 
@@ -90,6 +92,7 @@ All the trigonometry is, mostly on generated input that leans toward the poles, 
 - The coordinates, against Snyder's worked examples, and the round trip's tolerance.
 - Which places are hidden or singular, against plain spherical geometry, and both sides of the horizon and of each map's edge.
 - Bending and breaking, against a slow model that projects a line point by point. Edges along the horizon or the seam are compared with the rim of the disk or the straight meridian instead. Fine tolerances and very narrow conics are checked at positions along an edge. That bending always finishes isn't proved either.
+- That an edge from pole to pole follows its meridian, against positions along it and against the same line with a position on the equator.
 - That a line is drawn just as its edges are one by one, and that each cut is on the boundary that it names.
 - Distortion, against the stretch of a tiny projected cross.
 - A ranking's errors, that maps which distort alike tie, that a full tie keeps your order, that adding or removing a candidate doesn't reorder the others, and the fitted centers and parallels.

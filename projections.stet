@@ -68,6 +68,7 @@ pub type Projection {
 }
   claim @kind == kind_of(@formula)
   claim (@parallels is not none) == (@kind == :conic)
+  claim is_drawn_with(@formula, @center, @parallels)
 
 // The center is drawn at (0, 0), with no distortion. Mercator and the conic keep north up, and
 // can't be centered on a pole. Both of this conic's standard parallels are the center's.
@@ -109,10 +110,18 @@ pub fn Projection.conic(center: Position, first_parallel: F64, second_parallel: 
   centered(:conic, center, (first_parallel, second_parallel), :conic(conic))
 }
 
+// A conic that's made from another's center and parallels is that very map.
+pub proof fn a_remade_conic_is_the_same(map: Projection) {
+  claim if map.parallels is some((first, second)) {
+    if Projection.conic(map.center, first, second) returns remade { identical(remade, map) }
+  }
+}
+
 fn centered(kind: Kind, center: Position, parallels: (F64, F64)?, formula: Formula) -> Projection
     fails SetupError {
   proved require kind == kind_of(formula)
   proved require (parallels is not none) == (kind == :conic)
+  proved require is_drawn_with(formula, center, parallels)
 
   projection = Projection { kind, center, parallels, formula }
   if projection.obstacle(center) is not none { fail :center_at_pole }
@@ -258,6 +267,13 @@ spec fn kind_of(formula: Formula) -> Kind {
     :stereographic(_) => :stereographic
     :orthographic(_) => :orthographic
   }
+}
+
+// The parallels that a conic shows are the ones that its formula was made from.
+spec fn is_drawn_with(formula: Formula, center: Position, parallels: (F64, F64)?) -> Bool {
+  (first, second) = parallels else return true
+  conic = Conic(Vector.at(0.0, center.latitude), Vector.at(0.0, first), Vector.at(0.0, second))
+  identical(formula, :conic(conic))
 }
 
 // Each visible position in order, with its index and the point that `project` gives it.
