@@ -1,5 +1,9 @@
 # Notes
 
+## Open questions
+- Should a ring of just two positions be refused if they're opposite? A ring that short "isn't an error", but "an edge that a line would refuse" refuses the area. It's refused for now, since its edge could go any way.
+- If my own border runs along the map's edge between two parts of a ring, should they come back as two rings? For now they're one, joined by that border, since splitting it would break rule 10's order.
+
 ## Rules that must always hold
 1. If I project a visible point and invert it, I get my point back, within the stated tolerance.
 2. A point on the hidden side or at a singularity gets a reason and no coordinates. Every other point gets finite coordinates.
@@ -9,6 +13,8 @@
 6. A ranking has each candidate once. No map ranks above one that omits fewer places, and adding or removing a candidate never changes the order of the others.
 7. An edge from pole to pole draws the same curve, within the tolerance, as it would with a position on the equator at its longitude.
 8. If I make a conic from the center and the parallels that I read from another, it gives exactly the same coordinates.
+9. A point of the map is filled exactly when its place is in my area, and nothing off the map is filled, except within the tolerance of a border or the map's edge. The tolerance has a line's limits, and README.md states the limit on telling the smaller side of a ring that crosses itself.
+10. Every visible position of my rings is in the result once, where it projects to, and between cuts they keep my order. Every other one is listed with its reason.
 
 ## Other rules
 - Mercator and the conic keep north up. The center sets the middle meridian, the origin and, unless a conic is given parallels, the latitude where the scale is true.
@@ -18,6 +24,9 @@
 - An edge is the shorter arc of a great circle, and not a rhumb line or a parallel.
 - An edge whose ends have the same longitude follows that meridian, even from pole to pole, and is bent and cut like any other. Longitudes are compared after wrapping, so 390 is the same as 30, but -180 isn't the same as 180.
 - Any other edge whose ends are within 0.000001° of opposite is refused, and its whole line with it. One whose ends are only nearly opposite is drawn, within the rounding limit that README.md states.
+- Each of an area's rings is closed by itself, so a lake that's cut comes back as rings of its own, which overlap its land's along the map's edge. The results are in the order of the rings that they came from.
+- The whole of the map's edge is in an area at most once, as its last ring. The outside of an area is the same rings, with that one added or taken away.
+- An area's tolerance is judged before its edges, and its failure names the first edge that's at fault.
 - A conic's parallels read back in degrees, exactly as they were given and in that order. A fitted conic has the southern one first, and the other three kinds have none.
 - A conic that's made from a center alone has the center's latitude as both parallels. On the equator it's Lambert's equal-area cylinder.
 - A center or a standard parallel within 0.001° of a pole counts as being at the pole.
