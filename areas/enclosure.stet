@@ -1,0 +1,64 @@
+// Decides which side of a ring it encloses. That's a matter of the globe alone, and not of a map.
+//
+// A ring's *winding* at a place goes up by one on crossing to the ring's left, so its two sides are
+// the places where that's odd and where it's even. Areas here are shares of the globe, and count
+// each place as often as its winding says.
+
+import math { tau }
+import ../geometry/vector { Vector, north_pole, south_pole }
+
+// Two sides count as equal if they differ by less than this.
+const tie = 1e-9
+
+// A ring that's at least this far inside a hemisphere, in radii, is nowhere near a tie.
+const hemisphere_margin = 1e-6
+
+// The shorter arc between two places. `middle` is only needed where they may be opposite.
+pub data Arc { from: Vector, to: Vector, middle: Vector? = none }
+
+// The area inside a ring, if the winding is even on the side that it doesn't enclose. It's negative
+// for a ring that runs clockwise.
+pub fn enclosed_area(ring: [Arc]) -> F64 {
+  // The place opposite the apex has a winding of 0, and is on the larger side however often the
+  // ring crosses itself.
+  if hemisphere_of(ring) is some(apex) { return ring.sum(arc => arc.area_from(apex)) }
+
+  left = ring.sum(arc => arc.parts_sum(area_to_north)).floor_mod(1.0)
+  if left - (1.0 - left) < tie { left } else { left - 1.0 }
+}
+
+// The center of mass of a ring's positions, if they're all less than 90 degrees from it.
+fn hemisphere_of(ring: [Arc]) -> Vector? {
+  var total = Vector { x: 0.0, y: 0.0, z: 0.0 }
+  for arc in ring { total = total.plus(arc.from) }
+
+  center = try total.direction()
+  if ring.all(arc => arc.from.dot(center) > hemisphere_margin) { center } else { none }
+}
+
+// The area of the triangle that an arc makes with an apex, which is negative if the apex is on its
+// right. The arc has to keep clear of the place opposite the apex.
+pub fn Arc.area_from(self, apex: Vector) -> F64 {
+  @parts_sum((from, to) => triangle(apex, from, to))
+}
+
+// Adds up a measure over parts that are at most 90 degrees long.
+fn Arc.parts_sum(self, measure: fn(Vector, Vector) -> F64) -> F64 {
+  if @from.dot(@to) >= 0.0 { return measure(@from, @to) }
+
+  middle = @middle else @from.halfway_to(@to)
+  measure(@from, middle) + measure(middle, @to)
+}
+
+// The triangle that a short arc makes with the north pole, give or take whole globes. In the south
+// it's worked out from the other pole, so that the arc may touch either one.
+fn area_to_north(from: Vector, to: Vector) -> F64 {
+  if from.z + to.z >= 0.0 { return triangle(north_pole, from, to) }
+  triangle(south_pole, from, to) + (to.longitude() - from.longitude()) / tau
+}
+
+// This is Van Oosterom and Strackee's formula, in a form that keeps its digits far from the apex.
+fn triangle(apex: Vector, from: Vector, to: Vector) -> F64 {
+  (start, end) = (from.plus(apex), to.plus(apex))
+  apex.dot(start.cross(end)).atan2(start.dot(end)) / tau
+}
