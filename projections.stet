@@ -1,11 +1,15 @@
-// Map projections of a sphere. A Projection draws positions and lines, inverts points, and says how
-// much it stretches each place. `rank` compares the projections for a set of places.
+// Map projections of a sphere. A Projection draws positions, lines and areas, inverts points, and
+// says how much it stretches each place. `rank` compares the projections for a set of places.
 
 pub module
 
-part fitting, ranking
+part filling, fitting, ranking
 
 import math
+import ./areas/area as areas
+import ./areas/closing { close_ring }
+import ./areas/enclosure { Arc }
+import ./areas/outline { Outline }
 import ./formulas/azimuthal { Orthographic, Stereographic }
 import ./formulas/conic { Conic }
 import ./formulas/distortion as distortions
@@ -29,6 +33,10 @@ pub type Vertex = lines.Vertex
 pub type Source = lines.Source
 pub type Omission = lines.Omission
 pub type Boundary = clip.Boundary
+pub type Area = areas.Area
+pub type AreaVertex = areas.AreaVertex
+pub type AreaSource = areas.AreaSource
+pub type AreaOmission = areas.AreaOmission
 
 // Projecting a visible position and inverting it gives one that's within this many degrees of it,
 // along the globe. That's about a meter on the Earth.

@@ -1,5 +1,6 @@
 // An area as it's drawn on a map.
 
+import ../formulas/formula { Obstacle }
 import ../geometry/point { Point }
 import ../lines/clip { Boundary }
 
@@ -8,3 +9,10 @@ import ../lines/clip { Boundary }
 pub type AreaSource = original(Int, Int) | bend | cut(Boundary) | map_edge
 
 pub data AreaVertex { point: Point, source: AreaSource }
+
+// A position that has no coordinates, and the reason.
+pub data AreaOmission { ring: Int, index: Int, obstacle: Obstacle }
+
+// Join the last vertex of each ring to its first, and fill all the rings together by the even-odd
+// rule. No ring is empty, but one may enclose nothing.
+pub data Area { rings: List<List<AreaVertex>>, omitted: List<AreaOmission> }

@@ -21,7 +21,7 @@ const usable_share = 0.9
 
 // Each side is drawn in so many equal steps. Every ring takes its vertices from those, so where two
 // rings follow the same stretch of the edge, they cancel exactly.
-pub type Outline { formula: Formula, steps: List<Int> }
+pub type Outline { pub readonly formula: Formula, steps: List<Int> }
 
 pub fn Outline.new(formula: Formula, tolerance: F64) -> Outline {
   Outline { formula, steps: List.filled_by(4, side => steps_along(formula, side, tolerance)) }

@@ -33,12 +33,17 @@ pub fn draw_edge(
   // The pen is lifted on the way to a hidden place.
   claim if formula.shows(from) and not formula.shows(to) { pen.last_joined() is none }
 
-  spans = match waypoint {
+  for span in edge_spans(formula, from, waypoint, to) {
+    draw_span(edit pen, formula, span, tolerance)
+  }
+}
+
+// The parts of an edge that `draw_edge` draws.
+pub fn edge_spans(formula: Formula, from: Vector, waypoint: Vector?, to: Vector) -> List<Span> {
+  match waypoint {
     some(equator) => clip.meridian_spans(formula, from, equator, to)
     none => clip.spans(formula, from, to)
   }
-
-  for span in spans { draw_span(edit pen, formula, span, tolerance) }
 }
 
 fn draw_span(edit pen: Pen, formula: Formula, span: Span, tolerance: F64) {

@@ -1,4 +1,6 @@
-import projections { InverseError, LineError, NoPlaces, Obstacle, PositionError, SetupError }
+import projections {
+  AreaError, InverseError, LineError, NoPlaces, Obstacle, PositionError, SetupError,
+}
 
 test "each failure says what's wrong" {
   expect "{PositionError.bad_longitude(F64.nan())}" == "the longitude NaN isn't a finite number"
@@ -9,5 +11,9 @@ test "each failure says what's wrong" {
   expect "{InverseError.off_map}" == "the point isn't on the map"
   expect "{LineError.opposite_ends(3)}".starts_with("position 3 and the next are opposite")
   expect "{LineError.bad_tolerance(0.0)}" == "the tolerance 0 isn't at least 1e-9"
+  expect "{AreaError.opposite_ends(1, 2)}".starts_with(
+    "in ring 1, position 2 and the next are opposite"
+  )
+  expect "{AreaError.bad_tolerance(0.0)}" == "the tolerance 0 isn't at least 1e-9"
   expect "{NoPlaces {}}" == "at least one place is needed"
 }

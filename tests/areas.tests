@@ -1,0 +1,167 @@
+// Areas whose results are known.
+
+import projections { AreaOmission, AreaVertex, Kind, Obstacle, Position, Projection, Side }
+import ./filling { fills, measure, ring_of, sketch }
+
+const triangle = [(0.0, 0.0), (60.0, 0.0), (0.0, 60.0)]
+const polar_square = [(-135.0, -70.0), (-45.0, -70.0), (45.0, -70.0), (135.0, -70.0)]
+const world_box = [(-180.0, -90.0), (180.0, -90.0), (180.0, 90.0), (-180.0, 90.0)]
+
+fn map_at(kind: Kind, longitude: F64 = 0.0, latitude: F64 = 0.0) -> Projection {
+  Projection(kind, Position(longitude, latitude))
+}
+
+// Expects that the vertices, apart from bends, are at points that are given to six decimals.
+fn check_points(ring: [AreaVertex], points: [(F64, F64)]) {
+  corners = ring.filter(vertex => vertex.source != :bend)
+  expect corners.size == points.size
+  for i, (x, y) in points {
+    expect corners[i].point.x.is_near(x, 5e-7) and corners[i].point.y.is_near(y, 5e-7)
+  }
+}
+
+fn omissions(indexes: [Int], obstacle: Obstacle) -> List<AreaOmission> {
+  indexes.map(index => AreaOmission { ring: 0, index, obstacle })
+}
+
+test "a lake is left out of its land, whichever way each runs and whichever is first" {
+  map = map_at(:orthographic)
+  var rings: List<List<Position>> = [
+    ring_of(triangle),
+    ring_of([(10.0, 10.0), (20.0, 10.0), (10.0, 20.0)]),
+  ]
+  area = map.project_area(rings)
+  expect sketch(area) == "0.0 0.1 0.2 | 1.0 1.1 1.2"
+  check_points(area.rings[0], [(0.0, 0.0), (0.866025, 0.0), (0.0, 0.866025)])
+
+  for edit ring in rings {
+    if each(false, true) { ring.reverse() }
+  }
+
+  if each(false, true) { rings.reverse() }
+  places = [(30.0, 10.0), (12.0, 12.0), (-10.0, 10.0)]
+  expect fills(map, map.project_area(rings), places) == [true, false, false]
+  expect fills(map, map.project_area(rings, side: :outside), places) == [false, true, true]
+}
+
+test "a ring across the seam is two rings" {
+  map = map_at(:mercator)
+  area =
+    map.project_area([ring_of([(170.0, -10.0), (-170.0, -10.0), (-170.0, 10.0), (170.0, 10.0)])])
+  expect sketch(area) == "seam 0.1 0.2 seam | seam 0.3 0.0 seam"
+  east = [(3.141593, 0.178104), (2.967060, 0.175426), (2.967060, -0.175426), (3.141593, -0.178104)]
+  check_points(area.rings[1], east)
+  check_points(area.rings[0], east.reversed().map(((x, y)) => (-x, y)))
+  expect fills(map, area, [(175.0, 0.0), (-175.0, 0.0), (0.0, 0.0)]) == [true, true, false]
+}
+
+const polar_places = [(0.0, -85.0), (179.0, -85.0), (-179.0, -85.0), (0.0, -60.0)]
+
+test "a ring around a pole is closed along the bottom of Mercator" {
+  map = map_at(:mercator)
+  area = map.project_area([ring_of(polar_square)])
+  expect sketch(area) == "seam 0.0 0.1 0.2 0.3 seam edge"
+  check_points(area.rings[0].filter(vertex => vertex.source is :cut(_) | :map_edge), [
+    (-3.141593, -2.066566),
+    (3.141593, -2.066566),
+    (3.141593, -11.649129),
+    (-3.141593, -11.649129),
+  ])
+
+  expect fills(map, area, polar_places) == [true, true, true, false]
+}
+
+test "a ring that runs down to the pole and back encloses nothing extra" {
+  map = map_at(:mercator, each(0.0, 150.0))
+  coast = ring_of([-180.0, -90.0, 0.0, 90.0, 180.0].map(longitude => (longitude, -70.0)))
+  area = map.project_area([coast + ring_of([(180.0, -90.0), (-180.0, -90.0)])])
+  expect fills(map, area, polar_places) == [true, true, true, false]
+  expect area.omitted == omissions([5, 6], :singularity)
+}
+
+test "a ring around the stereographic's far point is filled out to the map's edge" {
+  map = map_at(:stereographic, 0.0, 90.0)
+  area = map.project_area([ring_of(polar_square)])
+  expect sketch(area) == "0.0 0.1 0.2 0.3 | edge"
+  check_points(area.rings[0][..1], [(-8.020404, 8.020404)])
+  expect area.rings[1].all(vertex => vertex.point.x.hypot(vertex.point.y).is_near(229183.1, 0.05))
+  expect fills(map, area, [(0.0, -85.0), (0.0, 0.0)]) == [true, false]
+  expect sketch(map.project_area([ring_of(polar_square)], side: :outside)) == "0.0 0.1 0.2 0.3"
+}
+
+test "a hidden ring gives no rings, and its outside is the whole disk" {
+  map = map_at(:orthographic, 0.0, 90.0)
+  area = map.project_area([ring_of(polar_square)])
+  expect area.rings.is_empty() and area.omitted == omissions([0, 1, 2, 3], :hidden_side)
+
+  sea = map.project_area([ring_of(polar_square)], side: :outside)
+  expect sketch(sea) == "edge"
+  expect sea.rings[0].all(vertex => vertex.point.x.hypot(vertex.point.y).is_near(1.0, 1e-15))
+}
+
+test "a time zone is filled, even where none of its positions is visible" {
+  zone = ring_of([(60.0, -90.0), (60.0, 90.0), (120.0, 90.0), (120.0, -90.0)])
+  flat = map_at(:mercator).project_area([zone])
+  expect flat.rings.size == 1 and flat.omitted == omissions([0, 1, 2, 3], :singularity)
+  (west, east, top) = (1.047198, 2.094395, 11.649129)
+  check_points(flat.rings[0], [(west, -top), (west, top), (east, top), (east, -top)])
+
+  globe = map_at(:orthographic)
+  area = globe.project_area([zone])
+  expect area.omitted.is_empty()
+  expect fills(globe, area, [(75.0, 0.0), (45.0, 0.0)]) == [true, false]
+  expect area.rings.sum(ring => measure(ring)).is_near(0.210, 0.005)
+}
+
+test "the equator encloses the side on its left" {
+  map = map_at(:mercator)
+  equator = ring_of([(0.0, 0.0), (90.0, 0.0), (180.0, 0.0), (-90.0, 0.0)])
+  places = [(10.0, 45.0), (10.0, -45.0)]
+  expect fills(map, map.project_area([equator]), places) == [true, false]
+  expect fills(map, map.project_area([equator.reversed()]), places) == [false, true]
+}
+
+test "a bow tie fills both of its wings" {
+  map = map_at(:orthographic)
+  area = map.project_area([ring_of([(0.0, 0.0), (20.0, 20.0), (20.0, 0.0), (0.0, 20.0)])])
+  places = [(3.0, 10.0), (17.0, 10.0), (10.0, 3.0), (-30.0, 0.0)]
+  expect fills(map, area, places) == [true, true, false, false]
+}
+
+fn albers() -> Projection { Projection.conic(Position(-96.0, 23.0), 29.5, 45.5) }
+
+test "no rings give no rings, and their outside is the whole map" {
+  expect albers().project_area([]).rings.is_empty()
+
+  whole = albers().project_area([], side: :outside)
+  expect sketch(whole) == "edge" and whole.rings[0].all(vertex => vertex.source == :map_edge)
+  expect measure(whole.rings[0]).is_near(12.566, 0.02)
+}
+
+test "the box around the world encloses nothing" {
+  (map, side) = (
+    each(albers(), map_at(:mercator), map_at(:stereographic), map_at(:orthographic)),
+    each(Side.all),
+  )
+  expect fills(map, map.project_area([ring_of(world_box)], side: side), [(10.0, 45.0)])
+    == [side == :outside]
+}
+
+test "a ring of fewer than three positions encloses nothing, and keeps them" {
+  (map, pair) = (albers(), ring_of([(-100.0, 30.0), (-90.0, 40.0)]))
+  area = map.project_area([pair, [], copy pair[..1]])
+  expect sketch(area) == "0.0 0.1 | 2.0"
+  expect area.rings.all(ring => measure(ring) < 1e-15)
+}
+
+test "an area is refused for an edge that could go any way, even the closing one" {
+  map = map_at(each(Kind.all))
+  ring = ring_of([(10.0, 20.0), (50.0, 0.0), (-170.0, -20.0)])
+  expect map.project_area([ring_of(triangle), ring]) fails :opposite_ends(1, 2)
+  expect map.project_area([[], [], [ring[0], ring[2]], ring]) fails :opposite_ends(2, 0)
+}
+
+test "an area is refused for its tolerance, even if it has no rings" {
+  map = map_at(each(Kind.all))
+  expect map.project_area([], each(0.0, -1.0, 9e-10, F64.nan())) fails :bad_tolerance(_)
+}
