@@ -58,6 +58,16 @@ pub fn any_projection(edit rng: random.Rng, kind: Kind) -> Projection {
   }
 }
 
+// Half of these conics have parallels near opposite poles, which makes a map very tall and narrow.
+pub fn any_stretched_projection(edit rng: random.Rng, kind: Kind) -> Projection {
+  map = any_projection(edit rng, kind)
+  if kind != :conic or rng.below(2) == 0 { return map }
+
+  south = 10.0.pow(between(edit rng, -2.99, -1.0)) - 90.0
+  north = 90.0 - 10.0.pow(between(edit rng, -2.99, -1.0))
+  Projection.conic(map.center, south, north)
+}
+
 pub type Xyz = [F64; 3]
 
 pub fn xyz(position: Position) -> Xyz {

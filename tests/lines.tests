@@ -1,6 +1,8 @@
 import projections { Kind, Line, Omission, Point, Position, Projection, Source, Vertex }
 import random
-import ./globe { any_projection, awkward_position, between, degrees_between, travel }
+import ./globe {
+  any_projection, any_stretched_projection, awkward_position, between, degrees_between, travel,
+}
 import ./tracing { Polylines, halfway, is_within, trace_edge }
 
 test "an edge that's drawn straight gets no new vertices" {
@@ -288,16 +290,6 @@ fn check_within(polylines: Polylines, others: Polylines, distance: F64) {
       expect is_within(others, halfway(piece[max(i - 1, 0)], point), distance)
     }
   }
-}
-
-// Half of these conics have parallels near opposite poles, which makes a map very tall and narrow.
-fn any_stretched_projection(edit rng: random.Rng, kind: Kind) -> Projection {
-  map = any_projection(edit rng, kind)
-  if kind != :conic or rng.below(2) == 0 { return map }
-
-  south = 10.0.pow(between(edit rng, -2.99, -1.0)) - 90.0
-  north = 90.0 - 10.0.pow(between(edit rng, -2.99, -1.0))
-  Projection.conic(map.center, south, north)
 }
 
 // Draws an edge that passes through a position, from so many degrees behind it to so many ahead.
