@@ -1,5 +1,6 @@
 // Areas whose results are known.
 
+import math { pi }
 import projections { AreaOmission, AreaVertex, Kind, Obstacle, Position, Projection, Side }
 import ./filling { fills, measure, ring_of, sketch }
 
@@ -164,4 +165,80 @@ test "an area is refused for an edge that could go any way, even the closing one
 test "an area is refused for its tolerance, even if it has no rings" {
   map = map_at(each(Kind.all))
   expect map.project_area([], each(0.0, -1.0, 9e-10, F64.nan())) fails :bad_tolerance(_)
+}
+
+test "an area's tolerance is 0.001, and its side is the inside, unless others are given" {
+  rings: List<List<Position>> = [ring_of(polar_square)]
+  expect albers().project_area(rings) == albers().project_area(rings, 0.001, :inside)
+}
+
+test "a first position that's repeated at the end is a position like any other" {
+  ring = ring_of(triangle) + [Position(0.0, 0.0)]
+  expect sketch(map_at(:mercator).project_area([ring])) == "0.0 0.1 0.2 0.3"
+  expect map_at(:orthographic, 180.0).project_area([ring]).omitted
+    == omissions([0, 1, 2, 3], :hidden_side)
+}
+
+test "the teeth of a comb come back as separate rings, from any start and in either direction" {
+  // Its back is beyond the seam or the horizon, and three teeth reach over.
+  (kind, edge, count) =
+    each((Kind.mercator, 180.0, 4), (:conic, 180.0, 4), (:orthographic, 90.0, 3))
+  var comb = List<Position>()
+  for south in [-30.0, -5.0, 20.0] {
+    comb.append(ring_of([
+      (edge + 10.0, south),
+      (edge - 10.0, south + 5.0),
+      (edge + 10.0, south + 10.0),
+    ]))
+  }
+
+  comb.push(Position(edge + 40.0, 0.0))
+  if each(false, true) { comb.reverse() }
+  start = each(0..10)
+  area = map_at(kind).project_area([comb[start..] + comb[..start]])
+  expect area.rings.size == count
+  expect area.rings.count(ring => ring.count(vertex => vertex.source is :cut(_)) == 2) == 3
+}
+
+test "sides count as equal if they differ by less than a billionth of the globe" {
+  // Lowering one of four corners by r radians moves 2r square radii from the south to the north.
+  (difference, fills_north) =
+    each((-0.99e-9, true), (0.99e-9, true), (-1.01e-9, true), (1.01e-9, false))
+  corner = Position(45.0, -(difference * pi).to_degrees())
+  ring = [corner] + ring_of([(135.0, 0.0), (-135.0, 0.0), (-45.0, 0.0)])
+  map = map_at(each(Kind.all), 10.0, 10.0)
+  places = [(10.0, 45.0), (10.0, -45.0)]
+  expect fills(map, map.project_area([ring], 0.1), places) == [fills_north, not fills_north]
+
+  // Reversed, the south is on its left.
+  fills_south = difference > -1e-9
+  expect fills(map, map.project_area([ring.reversed()], 0.1), places)
+    == [not fills_south, fills_south]
+}
+
+test "a ring along the whole horizon fills the disk or leaves it empty" {
+  map = map_at(:orthographic, 0.0, 90.0)
+  equator = ring_of([(0.0, 0.0), (120.0, 0.0), (-120.0, 0.0)])
+  expect fills(map, map.project_area([equator]), [(10.0, 45.0)]) == [true]
+  expect fills(map, map.project_area([equator.reversed()]), [(10.0, 45.0)]) == [false]
+}
+
+test "half of the globe may be bounded by the seam, the horizon or the far point's meridian" {
+  (map, west) = (map_at(each(Kind.all)), each(0.0, 90.0, -90.0, -180.0, 180.0))
+  ring = ring_of([(west, 90.0), (west, -90.0), (west + 180.0, -90.0), (west + 180.0, 90.0)])
+  expect fills(map, map.project_area([ring], 0.1), [(30.0, 10.0), (-30.0, 10.0)])
+    == [30.0, -30.0].map(longitude => (longitude - west).floor_mod(360.0) < 180.0)
+}
+
+test "a ring that winds around a large cap many times encloses it only if they're odd" {
+  (map, laps) = (map_at(each(Kind.all), 0.0, 20.0), each(1..=6))
+  ring = List.filled_by(12 * laps, i => Position(30.0 * F64(i), 10.0))
+  expect fills(map, map.project_area([ring], 0.1), [(5.0, 60.0), (5.0, -30.0)])
+    == [laps % 2 == 1, false]
+}
+
+test "a sliver between ends that are only just short of opposite encloses nothing else" {
+  map = map_at(each(Kind.all), each(0.0, 100.0), each(0.0, 40.0))
+  (from, to) = each(((0.0, 0.0), (179.999998, 0.0)), ((0.0, -90.0), (90.0, 89.999998)))
+  expect fills(map, map.project_area([ring_of([from, to])], 0.01), [(50.0, 30.0)]) == [false]
 }

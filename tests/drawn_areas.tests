@@ -1,13 +1,15 @@
 // Areas that are drawn at random, on any map, and lean toward its edge.
 
-import projections { Area, Kind, Point, Position, Projection, Side }
+import projections {
+  Area, AreaOmission, AreaSource, AreaVertex, Kind, Point, Position, Projection, Side,
+}
 import random
 import ./enclosing { Model, model_of }
 import ./filling { is_filled }
 import ./globe {
   any_position, any_stretched_projection, awkward_position, between, degrees_between, travel,
 }
-import ./tracing { Polylines, is_within }
+import ./tracing { Polylines, halfway, is_within }
 
 test "a point is filled exactly when its place is in the area" (seed: u32) {
   set_time_limit(120s)
@@ -30,6 +32,125 @@ test "a point is filled exactly when its place is in the area" (seed: u32) {
 
     expect is_filled(area, point) == is_in_area or is_near_a_border(map, rings, point, tolerance)
   }
+}
+
+test "an area is the pieces of its lines, each whole and once, with only the map's edge between" (
+  seed: u32,
+) {
+  set_time_limit(120s)
+  var rng = random.new(seed)
+  map = any_map(edit rng, each(Kind.all))
+  rings = List.filled_by(3, _ => any_ring(edit rng, map.center))
+  tolerance = any_tolerance(edit rng, map)
+  area = map.project_area(rings, tolerance, Side.all[rng.below(2)])
+
+  var pieces = List<List<AreaVertex>>(), omitted = List<AreaOmission>()
+  for ring, positions in rings {
+    pieces.append(pieces_of(map, ring, positions, tolerance))
+    for index, position in positions {
+      if map.obstacle(position) is some(obstacle) {
+        omitted.push(AreaOmission { ring, index, obstacle })
+      }
+    }
+  }
+
+  // A piece may begin with the whole of a shorter one.
+  pieces.sort_by(piece => -piece.size)
+  for vertices in area.rings {
+    expect not vertices.is_empty()
+    var at = 0
+    while at < vertices.size {
+      if vertices[at].source == :map_edge {
+        at += 1
+        continue
+      }
+
+      found = pieces.find_where(piece => vertices[at..].first_items(piece.size) == piece[..])
+      at += pieces.remove(found else panic("these vertices aren't a piece of a line")).size
+    }
+  }
+
+  expect pieces.is_empty()
+  expect area.omitted == omitted
+}
+
+// What a ring gives as a line that comes back to its start, with the two ends joined there.
+fn pieces_of(
+  map: Projection,
+  ring: Int,
+  positions: [Position],
+  tolerance: F64,
+) -> List<List<AreaVertex>> {
+  var pieces = map.project_line(positions + [positions[0]], tolerance).pieces
+  if map.obstacle(positions[0]) is none {
+    _ = pieces[pieces.size - 1].pop()
+    if pieces.size > 1 {
+      pieces = pieces[1..pieces.size - 1] + [pieces[pieces.size - 1] + pieces[0]]
+    }
+  }
+
+  pieces.map(piece => piece.map(vertex => {
+    source: AreaSource = match vertex.source {
+      :original(index) => :original(ring, index)
+      :bend => :bend
+      :cut(boundary) => :cut(boundary)
+    }
+
+    AreaVertex { point: vertex.point, source }
+  }))
+}
+
+test "a ring that doesn't cross itself only follows the map's edge where it encloses it" (
+  seed: u32,
+) {
+  set_time_limit(120s)
+  var rng = random.new(seed)
+  map = any_map(edit rng, each(Kind.all))
+  ring = any_star(edit rng, awkward_position(edit rng, map.center))
+  model = model_of(ring) else return
+  tolerance = any_tolerance(edit rng, map)
+  for vertices in map.project_area([ring], tolerance).rings {
+    for i, from in vertices {
+      to = vertices[(i + 1) % vertices.size]
+      if from.source is :bend | :original(_, _) or to.source is :bend | :original(_, _) { continue }
+
+      middle = halfway(from.point, to.point)
+      place = place_at(map, middle) else continue
+      expect model.encloses(place)
+        or is_within(borders_of(map, [ring], tolerance), middle, 3.0 * tolerance)
+    }
+  }
+}
+
+test "the outside of no rings follows the true edge of the map" (seed: u32) {
+  set_time_limit(120s)
+  var rng = random.new(seed)
+  map = any_map(edit rng, each(Kind.all))
+  tolerance = any_tolerance(edit rng, map)
+  edge = map.project_area([], tolerance, :outside).rings[0].map(vertex => vertex.point)
+  for _ in 0..8 {
+    expect is_within([edge + [edge[0]]], map.project(any_last_place(edit rng, map)), tolerance)
+  }
+}
+
+// A place that's only just visible, or is on the seam.
+fn any_last_place(edit rng: random.Rng, map: Projection) -> Position {
+  (angle, sign) = (between(edit rng, -180.0, 180.0), if rng.below(2) == 0 { 1.0 } else { -1.0 })
+  match map.kind {
+    :orthographic => travel(map.center, angle, 90.0 - 1e-9)
+    :stereographic => travel(map.center, angle, 179.999 - 1e-11)
+    :mercator | :conic if rng.below(2) == 0 => Position(angle, sign * (89.999 - 1e-11))
+    :mercator | :conic => Position(map.center.longitude + sign * (180.0 - 1e-11), angle * 0.499)
+  }
+}
+
+// It goes once around its hub, in either direction, and so never crosses itself.
+fn any_star(edit rng: random.Rng, hub: Position) -> List<Position> {
+  (count, turn) = (4 + rng.below(12), if rng.below(2) == 0 { 360.0 } else { -360.0 })
+  List.filled_by(count, i => {
+    bearing = turn * (F64(i) + between(edit rng, 0.0, 0.9)) / F64(count)
+    travel(hub, bearing, between(edit rng, 1.0, 120.0))
+  })
 }
 
 // `invert` reaches a little further toward a singularity than the map does.
@@ -107,12 +228,11 @@ fn is_near_a_border(
   tolerance: F64,
 ) -> Bool {
   edge = map.project_area([], tolerance / 10.0, :outside).rings[0].map(vertex => vertex.point)
-  var borders: Polylines = [edge + [edge[0]]]
-  for ring in rings {
-    for piece in map.project_line(ring + [ring[0]], tolerance / 10.0).pieces {
-      borders.push(piece.map(vertex => vertex.point))
-    }
-  }
-
+  borders = borders_of(map, rings, tolerance / 10.0) + [edge + [edge[0]]]
   is_within(borders, point, 1.1 * tolerance)
+}
+
+fn borders_of(map: Projection, rings: [List<Position>], tolerance: F64) -> Polylines {
+  pieces = rings.flat_map(ring => map.project_line(ring + [ring[0]], tolerance).pieces)
+  pieces.map(piece => piece.map(vertex => vertex.point))
 }
