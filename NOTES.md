@@ -25,6 +25,7 @@
 - An edge whose ends have the same longitude follows that meridian, even from pole to pole, and is bent and cut like any other. Longitudes are compared after wrapping, so 390 is the same as 30, but -180 isn't the same as 180.
 - Any other edge whose ends are within 0.000001° of opposite is refused, and its whole line with it. One whose ends are only nearly opposite is drawn, within the rounding limit that README.md states.
 - Each of an area's rings is closed by itself, so a lake that's cut comes back as rings of its own, which overlap its land's along the map's edge. The results are in the order of the rings that they came from.
+- Where a ring leaves the map at one of my positions, it has no cut, as a line has none. A vertex of the map's edge comes next, at that same point if no other is needed. So two positions with only bends between them are always the ends of one of my edges.
 - The whole of the map's edge is in an area at most once, as its last ring. The outside of an area is the same rings, with that one added or taken away.
 - An area's tolerance is judged before its edges, and its failure names the first edge that's at fault.
 - A conic's parallels read back in degrees, exactly as they were given and in that order. A fitted conic has the southern one first, and the other three kinds have none.

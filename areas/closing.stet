@@ -147,7 +147,7 @@ fn join(
 
       link = links[at]
       ring.append(replace(edit pieces[at], []))
-      ring.append(outline.between(link.from, link.to))
+      ring.append(follow(outline, link, ring[ring.size - 1]))
       at = link.next_piece
     }
 
@@ -155,4 +155,15 @@ fn join(
   }
 
   rings
+}
+
+// The vertices of the edge that come after a piece's last one. A piece that ends at a position on
+// the edge has no cut, so it needs at least one, or the next piece would seem to carry on from it.
+fn follow(outline: Outline, link: Link, last: AreaVertex) -> List<AreaVertex> {
+  vertices = outline.between(link.from, link.to)
+  if vertices.is_empty() and last.source is :original(_, _) {
+    return [AreaVertex { ..last, source: :map_edge }]
+  }
+
+  vertices
 }

@@ -179,6 +179,11 @@ test "a first position that's repeated at the end is a position like any other" 
     == omissions([0, 1, 2, 3], :hidden_side)
 }
 
+test "positions on the seam aren't joined as if they were neighbors" {
+  ring = ring_of([(170.0, 0.0), (180.0, -10.0), (-170.0, 0.0), (180.0, 10.0)])
+  expect sketch(map_at(:mercator).project_area([ring])) == "seam 0.2 seam | 0.3 0.0 0.1 edge"
+}
+
 test "the teeth of a comb come back as separate rings, from any start and in either direction" {
   // Its back is beyond the seam or the horizon, and three teeth reach over.
   (kind, edge, count) =

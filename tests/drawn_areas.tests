@@ -58,6 +58,7 @@ test "an area is the pieces of its lines, each whole and once, with only the map
   pieces.sort_by(piece => -piece.size)
   for vertices in area.rings {
     expect not vertices.is_empty()
+    check_order(vertices, rings)
     var at = 0
     while at < vertices.size {
       if vertices[at].source == :map_edge {
@@ -72,6 +73,17 @@ test "an area is the pieces of its lines, each whole and once, with only the map
 
   expect pieces.is_empty()
   expect area.omitted == omitted
+}
+
+// Expects that two positions with only bends between them are the ends of one of the given edges.
+fn check_order(vertices: [AreaVertex], rings: [List<Position>]) {
+  sources = vertices.map(vertex => vertex.source).filter(source => source != :bend)
+  for i, source in sources {
+    next = sources[(i + 1) % sources.size]
+    if source is :original(ring, index) and next is :original(_, _) {
+      expect next == :original(ring, (index + 1) % rings[ring].size)
+    }
+  }
 }
 
 // What a ring gives as a line that comes back to its start, with the two ends joined there.
