@@ -27,29 +27,53 @@ pub fn Projection.project_area(
   tolerance: F64 = default_tolerance,
   side: Side = :inside,
 ) -> Area fails AreaError {
+  // Every visible position is there once, at its own point, and no other is there at all.
+  claim if succeeds {
+    every vertex: AreaVertex {
+      if vertex.source is :original(ring, index) {
+        times_in(result.rings, vertex)
+          == Int(0 <= ring < rings.size and @is_drawn_at(rings[ring], index, vertex.point))
+      }
+    }
+  }
+
+  claim if succeeds { result.omitted == @area_omissions(rings) }
+  claim if succeeds {
+    every ring in result.rings { ring.size > 0 }
+  }
+
+  // An area is refused only for its tolerance, or for an edge that could go any way.
+  claim succeeds
+    == (tolerance >= finest_tolerance and every ring in rings {
+      every index in 0..ring.size { not @is_ambiguous(ring, index) }
+    })
+
+  // The failure says which of those it was, and names an edge that's at fault.
+  claim (fails :bad_tolerance(_)) == not (tolerance >= 1e-9)
+  claim if fails :opposite_ends(ring, index) {
+    0 <= ring < rings.size and @is_ambiguous(rings[ring], index)
+  }
+
   if not (tolerance >= finest_tolerance) { fail :bad_tolerance(tolerance) }
 
   outline = Outline(@formula, tolerance)
   var area = Area { rings: [], omitted: [] }, needs_outline = side == :outside
   for ring, positions in rings {
-    first = positions.first() else continue
-    line = @project_line(positions + [first], tolerance) catch error {
-      match error {
-        :opposite_ends(index) => fail :opposite_ends(ring, index)
-        :bad_tolerance(value) => fail :bad_tolerance(value)
+    invariant area.omitted == @area_omissions(rings[..ring])
+    invariant every vertex: AreaVertex {
+      if vertex.source is :original(given, index) {
+        times_in(area.rings, vertex)
+          == Int(0 <= given < ring and @is_drawn_at(rings[given], index, vertex.point))
       }
     }
 
-    for omission in line.omitted {
-      if omission.index < positions.size {
-        area.omitted.push(AreaOmission { ring, index: omission.index, obstacle: omission.obstacle })
-      }
-    }
+    if positions.is_empty() { continue }
 
-    pieces =
-      line.pieces.map(piece => piece.filter_map(vertex => in_ring(vertex, ring, positions.size)))
-    closed = close_ring(outline, @arcs_of(positions), pieces, @obstacle(first) is none)
+    border = @draw_border(ring, positions, tolerance)
+    closed =
+      close_ring(outline, @arcs_of(positions), border.pieces, @obstacle(positions[0]) is none)
     area.rings.append(closed.rings)
+    area.omitted.append(border.omitted)
 
     // By the even-odd rule, a second outline would only cancel the first.
     needs_outline = needs_outline != closed.needs_outline
@@ -57,6 +81,69 @@ pub fn Projection.project_area(
 
   if needs_outline { area.rings.push(outline.whole()) }
   area
+}
+
+data Border { pieces: List<List<AreaVertex>>, omitted: List<AreaOmission> }
+
+// Draws a ring as a line that comes back to its first position, and leaves out that repeat.
+fn Projection.draw_border(self, ring: Int, positions: [Position], tolerance: F64) -> Border
+    fails AreaError {
+  proved require positions.size > 0
+
+  claim if succeeds {
+    every vertex: AreaVertex {
+      if vertex.source is :original(given, index) {
+        times_in(result.pieces, vertex)
+          == Int(given == ring and @is_drawn_at(positions, index, vertex.point))
+      }
+    }
+  }
+
+  claim if succeeds { result.omitted == @ring_omissions(ring, positions) }
+  claim if succeeds and @obstacle(positions[0]) is none and result.pieces.size == 1 {
+    result.pieces[0].size > 0
+  }
+
+  claim succeeds
+    == (tolerance >= finest_tolerance
+      and every index in 0..positions.size { not @is_ambiguous(positions, index) })
+
+  claim (fails :bad_tolerance(_)) == not (tolerance >= finest_tolerance)
+  claim if fails :opposite_ends(given, index) { given == ring and @is_ambiguous(positions, index) }
+
+  line = @project_line(positions + [positions[0]], tolerance) catch error {
+    match error {
+      :opposite_ends(index) => fail :opposite_ends(ring, index)
+      :bad_tolerance(value) => fail :bad_tolerance(value)
+    }
+  }
+
+  size = positions.size
+  pieces = line.pieces.map(piece => piece.filter_map(vertex => in_ring(vertex, ring, size)))
+  prove every vertex: AreaVertex {
+    if vertex.source is :original(given, index) {
+      times_in(pieces, vertex)
+        == Int(given == ring and @is_drawn_at(positions, index, vertex.point))
+    }
+  } by {
+    if vertex.source is :original(given, index) {
+      renaming_keeps_originals(line.pieces, pieces, ring, size, given, index, vertex.point)
+      each_visible_vertex_is_there_once(self, positions + [positions[0]], index, vertex.point)
+    }
+  }
+
+  var omitted = line.omitted.map(omission => AreaOmission {
+    ring,
+    index: omission.index,
+    obstacle: omission.obstacle,
+  })
+
+  if @obstacle(positions[0]) is not none { _ = omitted.pop() }
+  prove if @project(positions[0]) returns point {
+    times_in(pieces, AreaVertex { point, source: :original(ring, 0) }) == 1
+  }
+
+  Border { pieces, omitted }
 }
 
 // Turns a line's vertex into a ring's. It's none for the first position, where it comes again to
@@ -81,4 +168,97 @@ fn Projection.arcs_of(self, positions: [Position]) -> List<Arc> {
       middle: @waypoint(positions[index], positions[next]),
     }
   })
+}
+
+// The claims about areas are written in terms of these definitions.
+
+// There's a position with this index, and `project` gives it this point.
+spec fn Projection.is_drawn_at(self, positions: [Position], index: Int, point: Point) -> Bool {
+  position = positions.get(index) else return false
+  identical(@project(position) catch _ { return false }, point)
+}
+
+// The edge that starts at this index could go any way. The last one leads to the first position.
+spec fn Projection.is_ambiguous(self, ring: [Position], index: Int) -> Bool {
+  from = ring.get(index) else return false
+  to = ring.get(index + 1) else ring[0]
+  from.longitude != to.longitude and are_opposite(@place_of(from), @place_of(to))
+}
+
+// Each position that isn't visible, in order, with its ring, its index and its reason.
+spec fn Projection.area_omissions(self, rings: [List<Position>]) -> [AreaOmission] {
+  last = rings.last() else return []
+  ring = rings.size - 1
+  @area_omissions(rings[..ring]) + @ring_omissions(ring, last)
+}
+
+spec fn Projection.ring_omissions(self, ring: Int, positions: [Position]) -> [AreaOmission] {
+  @omissions(positions)
+    .map(omission => AreaOmission { ring, index: omission.index, obstacle: omission.obstacle })
+}
+
+spec fn renamed(piece: [Vertex], ring: Int, size: Int) -> [AreaVertex] {
+  piece.filter_map(vertex => in_ring(vertex, ring, size))
+}
+
+proof fn each_visible_vertex_is_there_once(
+  map: Projection,
+  positions: [Position],
+  index: Int,
+  point: Point,
+) {
+  claim map.visible_vertices(positions).count_of(Vertex { point, source: :original(index) })
+    == Int(map.is_drawn_at(positions, index, point))
+
+  if positions.size > 0 {
+    each_visible_vertex_is_there_once(map, positions[..positions.size - 1], index, point)
+  }
+}
+
+proof fn renaming_a_piece(
+  piece: [Vertex],
+  ring: Int,
+  size: Int,
+  given: Int,
+  index: Int,
+  point: Point,
+) {
+  claim renamed(piece, ring, size).count_of(AreaVertex { point, source: :original(given, index) })
+    == if given == ring and index < size {
+      piece.count_of(Vertex { point, source: :original(index) })
+    } else {
+      0
+    }
+}
+
+proof fn renaming_keeps_originals(
+  before: [List<Vertex>],
+  after: [List<AreaVertex>],
+  ring: Int,
+  size: Int,
+  given: Int,
+  index: Int,
+  point: Point,
+) {
+  require before.size == after.size
+  require every i in 0..before.size { identical(after[i], renamed(before[i], ring, size)) }
+  claim times_in(after, AreaVertex { point, source: :original(given, index) })
+    == if given == ring and index < size {
+      originals_in(before).count_of(Vertex { point, source: :original(index) })
+    } else {
+      0
+    }
+
+  if before.last() is some(last) {
+    renaming_keeps_originals(
+      before[..before.size - 1],
+      after[..before.size - 1],
+      ring,
+      size,
+      given,
+      index,
+      point,
+    )
+    renaming_a_piece(last, ring, size, given, index, point)
+  }
 }

@@ -6,8 +6,8 @@ pub module
 part filling, fitting, ranking
 
 import math
-import ./areas/area as areas
-import ./areas/closing { close_ring }
+import ./areas/area as areas { times_in }
+import ./areas/closing { Closed, close_ring }
 import ./areas/enclosure { Arc }
 import ./areas/outline { Outline }
 import ./formulas/azimuthal { Orthographic, Stereographic }

@@ -16,3 +16,8 @@ pub data AreaOmission { ring: Int, index: Int, obstacle: Obstacle }
 // Join the last vertex of each ring to its first, and fill all the rings together by the even-odd
 // rule. No ring is empty, but one may enclose nothing.
 pub data Area { rings: List<List<AreaVertex>>, omitted: List<AreaOmission> }
+
+// How often a vertex is in some rings. The claims about areas are written in terms of this.
+pub spec fn times_in(rings: [List<AreaVertex>], vertex: AreaVertex) -> Int {
+  rings.sum(ring => ring.count_of(vertex))
+}

@@ -6,7 +6,7 @@
 import ../formulas/formula { Formula }
 import ../geometry/vector { Vector, north_pole }
 import ../lines/edge { edge_spans }
-import ./area { AreaVertex }
+import ./area { AreaVertex, times_in }
 import ./enclosure { Arc, enclosed_area }
 import ./outline { Outline, lap }
 
@@ -27,6 +27,15 @@ pub fn close_ring(
   take pieces: List<List<AreaVertex>>,
   starts_visible: Bool,
 ) -> Closed {
+  // Closing adds vertices of the map's edge, and neither loses nor repeats any other.
+  claim every vertex: AreaVertex {
+    vertex.source == :map_edge or times_in(result.rings, vertex) == times_in(old pieces, vertex)
+  }
+
+  claim if not starts_visible or (old pieces).size != 1 or (old pieces)[0].size > 0 {
+    every closed in result.rings { closed.size > 0 }
+  }
+
   if starts_visible and pieces.size > 1 {
     first = pieces.remove(0)
     pieces[pieces.size - 1].append(first)
@@ -139,11 +148,30 @@ fn join(
   take pieces: List<List<AreaVertex>>,
   links: [Link],
 ) -> List<List<AreaVertex>> {
+  claim every vertex: AreaVertex {
+    vertex.source == :map_edge or times_in(result, vertex) == times_in(old pieces, vertex)
+  }
+
+  claim every ring in result { ring.size > 0 }
+
   var rings = List<List<AreaVertex>>()
   for start in 0..pieces.size {
+    invariant every i in 0..start { pieces[i].is_empty() }
+    invariant every vertex: AreaVertex {
+      vertex.source == :map_edge
+        or times_in(rings, vertex) + times_in(pieces, vertex) == times_in(old pieces, vertex)
+    }
+
     var ring = List<AreaVertex>(), at = start
     while not pieces[at].is_empty() {
       decreases pieces.count(piece => not piece.is_empty())
+      invariant every i in 0..start { pieces[i].is_empty() }
+      invariant at == start or pieces[start].is_empty()
+      invariant every vertex: AreaVertex {
+        vertex.source == :map_edge
+          or times_in(rings, vertex) + ring.count_of(vertex) + times_in(pieces, vertex)
+            == times_in(old pieces, vertex)
+      }
 
       link = links[at]
       ring.append(replace(edit pieces[at], []))
@@ -160,6 +188,8 @@ fn join(
 // The vertices of the edge that come after a piece's last one. A piece that ends at a position on
 // the edge has no cut, so it needs at least one, or the next piece would seem to carry on from it.
 fn follow(outline: Outline, link: Link, last: AreaVertex) -> List<AreaVertex> {
+  claim every vertex in result { vertex.source == :map_edge }
+
   vertices = outline.between(link.from, link.to)
   if vertices.is_empty() and last.source is :original(_, _) {
     return [AreaVertex { ..last, source: :map_edge }]

@@ -83,11 +83,17 @@ pub fn Outline.mark_of(self, point: Point) -> F64 {
 }
 
 // The whole edge, as a ring.
-pub fn Outline.whole(self) -> List<AreaVertex> { [@vertex(0, 0)] + @between(0.0, lap) }
+pub fn Outline.whole(self) -> List<AreaVertex> {
+  claim result.size > 0 and every vertex in result { vertex.source == :map_edge }
+
+  [@vertex(0, 0)] + @between(0.0, lap)
+}
 
 // The vertices on the way from one mark to another, in either direction, without those two. A mark
 // that's over 4 is on the second lap.
 pub fn Outline.between(self, from: F64, to: F64) -> List<AreaVertex> {
+  claim every vertex in result { vertex.source == :map_edge }
+
   (low, high) = (min(from, to), max(from, to))
   var vertices = List<AreaVertex>()
   for start in floor_of(low)..=floor_of(high) {
