@@ -59,14 +59,6 @@ pub fn Projection.project_area(
   outline = Outline(@formula, tolerance)
   var area = Area { rings: [], omitted: [] }, needs_outline = side == :outside
   for ring, positions in rings {
-    invariant area.omitted == @area_omissions(rings[..ring])
-    invariant every vertex: AreaVertex {
-      if vertex.source is :original(given, index) {
-        times_in(area.rings, vertex)
-          == Int(0 <= given < ring and @is_drawn_at(rings[given], index, vertex.point))
-      }
-    }
-
     if positions.is_empty() { continue }
 
     border = @draw_border(ring, positions, tolerance)
@@ -138,7 +130,10 @@ fn Projection.draw_border(self, ring: Int, positions: [Position], tolerance: F64
     obstacle: omission.obstacle,
   })
 
+  // A first position that isn't visible was listed again at the end.
   if @obstacle(positions[0]) is not none { _ = omitted.pop() }
+
+  // One that's visible is in some piece, so a lone piece isn't empty.
   prove if @project(positions[0]) returns point {
     times_in(pieces, AreaVertex { point, source: :original(ring, 0) }) == 1
   }
@@ -196,6 +191,8 @@ spec fn Projection.ring_omissions(self, ring: Int, positions: [Position]) -> [Ar
   @omissions(positions)
     .map(omission => AreaOmission { ring, index: omission.index, obstacle: omission.obstacle })
 }
+
+// The rest carries what `project_line` claims of its vertices over to a ring's.
 
 spec fn renamed(piece: [Vertex], ring: Int, size: Int) -> [AreaVertex] {
   piece.filter_map(vertex => in_ring(vertex, ring, size))

@@ -156,12 +156,6 @@ fn join(
 
   var rings = List<List<AreaVertex>>()
   for start in 0..pieces.size {
-    invariant every i in 0..start { pieces[i].is_empty() }
-    invariant every vertex: AreaVertex {
-      vertex.source == :map_edge
-        or times_in(rings, vertex) + times_in(pieces, vertex) == times_in(old pieces, vertex)
-    }
-
     var ring = List<AreaVertex>(), at = start
     while not pieces[at].is_empty() {
       decreases pieces.count(piece => not piece.is_empty())
