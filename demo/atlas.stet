@@ -1,10 +1,13 @@
-// Prints an SVG picture of the four projections. Each has a grid, a route around the world, and
-// circles that are all the same size on the globe, to show how the map stretches them.
+// Prints an SVG picture of the four projections. Each has land and sea, a grid, a route around the
+// world, and circles that are all the same size on the globe, to show how the map stretches them.
 
 import markup
-import projections { Kind, Point, Position, Projection }
+import projections { Kind, Point, Position, Projection, Side }
 
 const panel_size = 500.0
+
+// The stereographic's edge is millions of pixels out, which is more than some viewers can draw.
+const far_pixels = 10.0 * panel_size
 
 // How many pixels one radius of the globe takes, so that each map fits its panel.
 table zoom(kind: Kind) -> F64 {
@@ -69,6 +72,51 @@ fn route() -> List<Position> {
   stops.map(((longitude, latitude)) => Position(longitude, latitude))
 }
 
+// Roughly Africa and a lake in it, an island across the seam at -160, and a cap around each pole.
+fn land() -> List<List<Position>> {
+  shapes: List<List<(F64, F64)>> = [
+    [
+      (-6.0, 36.0),
+      (-17.0, 15.0),
+      (-8.0, 4.0),
+      (9.0, 4.0),
+      (19.0, -35.0),
+      (40.0, -15.0),
+      (51.0, 12.0),
+      (32.0, 31.0),
+    ],
+    [(26.0, 4.0), (26.0, -6.0), (35.0, -6.0), (35.0, 4.0)],
+    [(165.0, 10.0), (-135.0, 0.0), (-145.0, 40.0), (175.0, 45.0)],
+    [(0.0, 70.0), (70.0, 78.0), (140.0, 68.0), (-150.0, 75.0), (-70.0, 65.0)],
+    [
+      (-60.0, -62.0),
+      (-20.0, -75.0),
+      (50.0, -66.0),
+      (130.0, -66.0),
+      (-170.0, -78.0),
+      (-100.0, -72.0),
+    ],
+  ]
+
+  shapes.map(shape => shape.map(((longitude, latitude)) => Position(longitude, latitude)))
+}
+
+fn fill_data(map: Projection, side: Side) -> Text {
+  pixels = zoom(map.kind)
+  var path = ""
+  for ring in map.project_area(land(), 0.2 / pixels, side).rings {
+    var corners = ring.map(vertex => {
+      (x, y) = (vertex.point.x * pixels, -vertex.point.y * pixels)
+      [x, y].map(value => value.clamp(-far_pixels, far_pixels).to_fixed(1)).join(" ")
+    })
+
+    corners.dedup()
+    path.add("M{corners.join("L")}Z")
+  }
+
+  path
+}
+
 fn path_data(map: Projection, lines: [List<Position>]) -> Text {
   pixels = zoom(map.kind)
   var path = ""
@@ -92,11 +140,14 @@ fn panel(kind: Kind) -> Html {
   """
     <svg x="{left}" y="{top}" width="{panel_size}" height="{panel_size}"
         viewBox="{corner} {corner} {panel_size} {panel_size}" fill="none">
-      <rect x="{corner}" y="{corner}" width="{panel_size}" height="{panel_size}" fill="white" stroke="black"/>
+      <rect x="{corner}" y="{corner}" width="{panel_size}" height="{panel_size}" fill="white"/>
+      <path d="{fill_data(map, :outside)}" fill="lightcyan" fill-rule="evenodd"/>
+      <path d="{fill_data(map, :inside)}" fill="wheat" fill-rule="evenodd"/>
       <path d="{path_data(map, grid())}" stroke="silver"/>
       <path d="{path_data(map, outline(map))}" stroke="gray"/>
       <path d="{path_data(map, circles())}" stroke="teal"/>
       <path d="{path_data(map, [route()])}" stroke="crimson" stroke-width="2"/>
+      <rect x="{corner}" y="{corner}" width="{panel_size}" height="{panel_size}" stroke="black"/>
       <text x="{corner + 10.0}" y="{corner + 24.0}" font-size="18" fill="black">{kind.name}</text>
     </svg>
     """
