@@ -41,7 +41,7 @@ test "a point of the edge is found at its own mark" {
 }
 
 test "every step of the edge is within the tolerance" {
-  (formula, tolerance) = (formulas()[each(0..7)], each(1e-6, 1e-3, 0.3, F64.infinity()))
+  (formula, tolerance) = (formulas()[each(0..7)], each(1e-9, 1e-6, 1e-3, 0.3, F64.infinity()))
   outline = Outline(formula, tolerance)
   for side, steps in outline.steps {
     for step in [0, steps / 3, steps - 1] {

@@ -181,7 +181,8 @@ fn on_grid(edit rng: random.Rng) -> Position {
   Position(45.0 * F64(rng.below(9) - 4), 45.0 * F64(rng.below(5) - 2))
 }
 
-// It may be short, cross itself, double back or follow a whole meridian, but no edge is refused.
+// It may be short, cross itself, double back, follow a whole meridian or have ends that are nearly
+// opposite, but no edge is refused.
 fn any_ring(edit rng: random.Rng, center: Position) -> List<Position> {
   (style, hub) = (rng.below(4), awkward_position(edit rng, center))
   reach = if rng.below(2) == 0 { 90.0 } else { 10.0.pow(between(edit rng, -4.0, 2.0)) }
@@ -197,13 +198,20 @@ fn any_ring(edit rng: random.Rng, center: Position) -> List<Position> {
     match rng.below(8) {
       0 => ring.push(Position(position.longitude, -position.latitude))
       1 => ring.push(ring[rng.below(ring.size)])
+      2 => ring.push(
+        travel(
+          position,
+          between(edit rng, 0.0, 360.0),
+          180.0 - 10.0.pow(between(edit rng, -5.9, 0.0)),
+        )
+      )
       else => {}
     }
   }
 
   for i, from in ring {
     to = ring[(i + 1) % ring.size]
-    if from.longitude != to.longitude and degrees_between(from, to) > 179.99999 {
+    if from.longitude != to.longitude and degrees_between(from, to) > 179.9999989 {
       return any_ring(edit rng, center)
     }
   }
@@ -242,6 +250,24 @@ fn is_near_a_border(
   edge = map.project_area([], tolerance / 10.0, :outside).rings[0].map(vertex => vertex.point)
   borders = borders_of(map, rings, tolerance / 10.0) + [edge + [edge[0]]]
   is_within(borders, point, 1.1 * tolerance)
+    or rings.any(ring => is_within_rounding(map, ring, point, tolerance))
+}
+
+// README.md lets rounding move an edge whose ends are d degrees short of opposite by 1e-13 / d
+// radii. The model's own edge sways as much, and the stereographic stretches that far beyond the
+// tolerance.
+fn is_within_rounding(map: Projection, ring: [Position], point: Point, tolerance: F64) -> Bool {
+  stretch = map.distortion(place_at(map, point) else return false).max_scale
+  for i, from in ring {
+    to = ring[(i + 1) % ring.size]
+    lack = 180.0 - degrees_between(from, to)
+    if from.longitude == to.longitude or lack > 1.0 { continue }
+
+    edge = borders_of(map, [[from, to]], tolerance / 10.0)
+    if is_within(edge, point, 1.1 * tolerance + stretch * 1e-13 / lack) { return true }
+  }
+
+  false
 }
 
 fn borders_of(map: Projection, rings: [List<Position>], tolerance: F64) -> Polylines {
