@@ -1,5 +1,5 @@
 # projections
-A Stet package for map projections of a sphere: Mercator, Albers's equal-area conic, stereographic and orthographic. It projects and inverts positions, bends long lines and breaks them at the horizon or seam, measures how much each place is stretched, and ranks the projections for a set of places.
+A Stet package for map projections of a sphere: Mercator, Albers's equal-area conic, stereographic and orthographic. It projects and inverts positions, bends long lines and breaks them at the horizon or seam, closes areas for filling, measures how much each place is stretched, and ranks the projections for a set of places.
 
 Add it to your project with `stet add PATH_TO_THIS_FOLDER local/projections`.
 
@@ -26,12 +26,16 @@ fn main() {
     Console.print("{piece.size} vertices")  // 10 vertices
   }
 
+  // Fill an area's rings together, by the even-odd rule. This one is closed along the horizon.
+  area = globe.project_area([[lisbon, helsinki, tokyo]])
+  Console.print("{area.rings.size} ring, {area.omitted.size} omitted")  // 1 ring, 1 omitted
+
   best = projections.rank([lisbon, helsinki, tokyo])[0]
   Console.print(best.projection.kind.name)  // conic
 }
 ```
 
-There are two demos. `stet build demo/main.stet -o tmp/flight` builds one that chooses a chart for a flight. `stet build demo/atlas.stet -o tmp/atlas` builds one that draws all four projections, when it's run as `tmp/atlas > tmp/atlas.svg`.
+There are two demos. `stet build demo/main.stet -o tmp/flight` builds one that chooses a chart for a flight. `stet build demo/atlas.stet -o tmp/atlas` builds one that draws all four projections, with land and sea, when it's run as `tmp/atlas > tmp/atlas.svg`.
 
 ## Calls
 | Call | What it does | It fails with |
@@ -46,6 +50,7 @@ There are two demos. `stet build demo/main.stet -o tmp/flight` builds one that c
 | `map.invert(point)` | Returns a `Position` | `:off_map`, `:singularity` |
 | `map.distortion(position)` | Returns the largest and smallest scale, the area scale, and the most that an angle changes | As `project` does |
 | `map.project_line(positions, tolerance)` | Returns the `pieces` to draw, and the positions that were `omitted`, with reasons | `:opposite_ends`, `:bad_tolerance` |
+| `map.project_area(rings, tolerance, side)` | Returns the closed `rings` to fill, and the positions that were `omitted`, with reasons | The same, and `:opposite_ends` has the ring and the index |
 | `map.rate(places)` | Returns the places that it omits, and its typical errors at the rest | |
 | `rank(places, goal)` | Rates one fitted map of each kind, best first | `NoPlaces` |
 | `rank_among(maps, places, goal)` | The same for your own maps | |
@@ -58,11 +63,19 @@ There are two demos. `stet build demo/main.stet -o tmp/flight` builds one that c
 
 **The round trip.** Inverting a projected position gives one within 0.00001° of it along the globe, which is about a meter. More than 1° from a horizon or singularity, it's within 1e-9°.
 
-**Lines.** Each edge is the shorter arc of a great circle, so to draw a parallel, give a position every degree or two. An edge whose ends have the same longitude follows that meridian, even from pole to pole. Any other with opposite ends is refused. What's drawn is within `tolerance` of the true curve. That's 0.001 radii by default, and can be as fine as 1e-9. Far out on a stereographic map, rounding limits it to about 1e-14 times the square of the distance from the center. If an edge's ends have different longitudes and are d degrees short of opposite, rounding can also move it by up to 1e-13 / d radii on the globe, which the map then stretches, so add a position between such ends. Each vertex's `source` says whether it's an `:original` (with its index), a `:bend`, or a `:cut` at the horizon, the seam or a singularity. Rings are cut like any other line, and aren't closed up again for filling.
+**Lines.** Each edge is the shorter arc of a great circle, so to draw a parallel, give a position every degree or two. An edge whose ends have the same longitude follows that meridian, even from pole to pole. Any other with opposite ends is refused. What's drawn is within `tolerance` of the true curve. That's 0.001 radii by default, and can be as fine as 1e-9. Far out on a stereographic map, rounding limits it to about 1e-14 times the square of the distance from the center. If an edge's ends have different longitudes and are d degrees short of opposite, rounding can also move it by up to 1e-13 / d radii on the globe, which the map then stretches, so add a position between such ends. Each vertex's `source` says whether it's an `:original` (with its index), a `:bend`, or a `:cut` at the horizon, the seam or a singularity. A line that comes back to its start is cut like any other, so use `project_area` to fill one.
+
+**Areas.** A ring's last position joins its first, and its edges and the tolerance follow the rules for lines, with the same limits. It encloses the smaller side of the globe, whichever way it runs. If the sides differ by less than a billionth of the globe, it encloses the one on its left, as seen from space. A place is in your area if an odd number of your rings enclose it, so lakes and islands can come in any order. Pass `side: :outside` for the rest of the globe.
+- Join the last vertex of each ring that you get to its first, and fill them all together by the even-odd rule, which is `fill-rule="evenodd"` in SVG. No ring is empty, but one may enclose nothing.
+- A vertex's `source` is `:original(ring, index)`, `:bend`, `:cut` or `:map_edge`. Along your own borders, the vertices are those of a line. Stroke a coast with `project_line`, since rings also run along the map's edge, and may overlap there.
+- A ring that doubles back encloses nothing extra, and one of fewer than three positions encloses nothing. **So the box around the world encloses nothing.** Use its outside, or the outside of no rings, which is the map's outline.
+- The stereographic's edge is a circle of radius 229,183, and takes 65,536 vertices at the default tolerance. Clip it if your renderer can't draw that far out.
+
+**A ring that crosses itself** has sides that alternate at each crossing, and there's a limit on telling which is smaller. It's always right if all the ring's positions are within 89.999° of their center of mass, as they are if the ring fits in a circle of radius 44°. It's also right if its loops add up to less than half of the globe, each counted as often as the ring goes around it. Any other such ring may have its larger side filled, so split it where it crosses itself.
 
 **Ranking.** The map that omits the fewest places comes first, and then the least distorted. The goal is `:overall` (the default), `:area` or `:angle`. Each map is rated on the places that it shows, so two that omit as many may be compared on different places. Adding or removing a candidate never changes the order of the others.
 
-A line of a million short edges takes under a second, and so does ranking a million places. Long edges need bends, and a million of those can take ten seconds or more at the default tolerance.
+A line of a million short edges takes under a second, and so does ranking a million places. Long edges need bends, and a million of those can take ten seconds or more at the default tolerance. An area of a million short edges takes about a second, in one ring or ten thousand, or about three if every edge is cut.
 
 ## What's proved
 These hold for every call that returns. Each says where its proof stops.
@@ -81,6 +94,10 @@ These hold for every call that returns. Each says where its proof stops.
 - `project_line` hands your tolerance, unchanged, to the code that draws each edge. That the drawing meets it is only tested.
 - A line is refused exactly when its tolerance isn't at least 1e-9, or an edge's ends have different longitudes and were found to be opposite, and the failure names that edge. Finding opposite ends is only tested.
 
+**Areas**
+- Every visible position of your rings is in the result once, at the point that `project` gives it, and no other is there. Every other one is listed with its ring, its index and its reason, and no ring is empty. That they keep their order between cuts is only tested.
+- An area is refused exactly when its tolerance isn't at least 1e-9, or an edge's ends have different longitudes and were found to be opposite, counting each ring's closing edge. The failure names such an edge. That it's the first is only tested.
+
 **Rankings**
 - A rating lists exactly the places that its map can't show, and has errors unless that's all of them.
 - `rank_among` has each candidate once. `rank` has the fitted map of each kind, rated on all of your places, and fails only if there are none. Where those maps are centered is only tested.
@@ -94,9 +111,11 @@ All the trigonometry is, mostly on generated input that leans toward the poles, 
 - Bending and breaking, against a slow model that projects a line point by point. Edges along the horizon or the seam are compared with the rim of the disk or the straight meridian instead. Fine tolerances and very narrow conics are checked at positions along an edge. That bending always finishes isn't proved either.
 - That an edge from pole to pole follows its meridian, against positions along it and against the same line with a position on the equator.
 - That a line is drawn just as its edges are one by one, and that each cut is on the boundary that it names.
+- Which points an area fills, against a slow model that counts places all over the globe, and which side a ring encloses in a tie.
+- That an area's borders are the pieces of its lines, that its outline follows the map's edge, and that a ring which doesn't cross itself gets no bridge along that edge.
 - Distortion, against the stretch of a tiny projected cross.
 - A ranking's errors, that maps which distort alike tie, that a full tie keeps your order, that adding or removing a candidate doesn't reorder the others, and the fitted centers and parallels.
-- The tolerances and limits that this page and NOTES.md state, and the example's output. A script runs a million vertices and places, but doesn't judge their times.
+- The tolerances and limits that this page and NOTES.md state, and the example's output. Scripts run a million vertices, edges and places, but don't judge their times.
 
 ## What's checked at run time
-That each `Position` is in range is checked as it's made, and so is that a fitted center and its parallels are clear of the poles. Only a bug in the package could fail either check, and it would panic.
+That each `Position` is in range is checked as it's made, and so is that a fitted center and its parallels are clear of the poles, and that each point where an area meets the seam or a pole can be inverted. Only a bug in the package could fail one of those checks, and it would panic.

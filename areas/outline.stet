@@ -19,8 +19,8 @@ const last_latitude = 90.0 - singular_radius
 // The share of the tolerance that the steps may use. The rest covers rounding.
 const usable_share = 0.9
 
-// Each side is drawn in so many equal steps. Every ring takes its vertices from those, so where two
-// rings follow the same stretch of the edge, they cancel exactly.
+// Each side is drawn in so many equal steps. Every ring takes its vertices from those, so the steps
+// that two rings share cancel exactly.
 pub type Outline { pub readonly formula: Formula, steps: List<Int> }
 
 pub fn Outline.new(formula: Formula, tolerance: F64) -> Outline {

@@ -99,6 +99,11 @@ test "rounding moves a nearly opposite edge no further than is stated" (seed: u3
   expect gap(piece[piece.size - 1].point, on_horizon) <= 1e-13 / lack
 }
 
+test "the stereographic's edge takes 65,536 vertices at the default tolerance" {
+  whole = Projection(:stereographic, Position(0.0, 0.0)).project_area([], side: :outside)
+  expect whole.rings.map(ring => ring.size) == [65_536]
+}
+
 test "the README's example gives what its comments say" {
   lisbon = Position(-9.14, 38.72)
   helsinki = Position(24.94, 60.17)
@@ -111,5 +116,7 @@ test "the README's example gives what its comments say" {
   expect globe.distortion(helsinki).area_scale.to_fixed(2) == "0.86"
   expect globe.project(tokyo) fails :hidden_side
   expect globe.project_line([lisbon, helsinki, tokyo]).pieces.map(piece => piece.size) == [10]
+  area = globe.project_area([[lisbon, helsinki, tokyo]])
+  expect area.rings.size == 1 and area.omitted.size == 1
   expect projections.rank([lisbon, helsinki, tokyo])[0].projection.kind == :conic
 }
