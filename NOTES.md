@@ -1,8 +1,8 @@
 # Notes
 
 ## Open questions
-- Should a ring of just two positions be refused if they're opposite? A ring that short "isn't an error", but "an edge that a line would refuse" refuses the area. It's refused for now, since its edge could go any way.
-- If my own border runs along the map's edge between two parts of a ring, should they come back as two rings? For now they're one, joined by that border, since splitting it would break rule 10's order.
+- Should my favorite come first if it's within the margin, but omits more places than the winner? The ticket says that it "comes first", but rule 6 says that no map ranks above one that omits fewer. Rule 6 is kept, so Mercator isn't chosen for places that include a pole.
+- Should a favorite that's too far behind the winner still pass the other maps that it's within the margin of? The ticket only says that "the winner stays first". It passes them, since otherwise removing the winner would reorder the rest, against rule 6.
 
 ## Rules that must always hold
 1. If I project a visible point and invert it, I get my point back, within the stated tolerance.
@@ -15,6 +15,9 @@
 8. If I make a conic from the center and the parallels that I read from another, it gives exactly the same coordinates.
 9. A point of the map is filled exactly when its place is in my area, and nothing off the map is filled, except within the tolerance of a border or the map's edge. The tolerance has a line's limits, and README.md states the limit on telling the smaller side of a ring that crosses itself.
 10. Every visible position of my rings is in the result once, where it projects to, and between cuts they keep my order. Every other one is listed with its reason.
+11. A favorite changes only the order. Every map's rating is exactly what it is without one.
+12. Naming a favorite, or widening its margin, never moves a map of that kind down.
+13. The maps of my favorite kind keep the order that they have without a favorite, and so do all the rest.
 
 ## Other rules
 - Mercator and the conic keep north up. The center sets the middle meridian, the origin and, unless a conic is given parallels, the latitude where the scale is true.
@@ -24,6 +27,8 @@
 - An edge is the shorter arc of a great circle, and not a rhumb line or a parallel.
 - An edge whose ends have the same longitude follows that meridian, even from pole to pole, and is bent and cut like any other. Longitudes are compared after wrapping, so 390 is the same as 30, but -180 isn't the same as 180.
 - Any other edge whose ends are within 0.000001° of opposite is refused, and its whole line with it. One whose ends are only nearly opposite is drawn, within the rounding limit that README.md states.
+- A ring of two positions is refused if a line would refuse its edge.
+- Parts of a ring that my own border joins along the map's edge may come back as one ring.
 - Each of an area's rings is closed by itself, so a lake that's cut comes back as rings of its own, which overlap its land's along the map's edge. The results are in the order of the rings that they came from.
 - Where a ring leaves the map at one of my positions, it has no cut, as a line has none. A vertex of the map's edge comes next, at that same point if no other is needed. So two positions with only bends between them are always the ends of one of my edges.
 - The whole of the map's edge is in an area at most once, as its last ring. The outside of an area is the same rings, with that one added or taken away.
@@ -35,4 +40,7 @@
 - `invert` allows for rounding at a map's edge, and for no more: 1e-7° beyond the seam, and under 1e-14 radii outside the orthographic's disk.
 - A fitted projection is centered on the places' center of mass, or on the first place if they balance. Mercator and the conic take the places' mean latitude instead, and the conic's parallels follow the one-sixth rule. Those latitudes are kept 0.002° clear of the poles. Fitting doesn't search, so another center may show more of the places.
 - A ranking goes by the number of places omitted, and then by distortion. Each map is rated on all the places that it shows, whatever its rivals show, since that's what its reader will see.
-- A rating's errors are rounded to nine decimal places, and two that are then equal tie. A tie in a ranking goes to the lower overall error, and then to the earlier candidate.
+- A rating's errors are rounded to nine decimal places, and two that are then equal tie. A tie in a ranking goes to my favorite kind, then to the lower overall error, and then to the earlier candidate.
+- A map of my favorite kind goes ahead of one of another kind that omits as many places, exactly when its error for my goal is no more than the margin above that one's. The difference is taken to nine decimal places, and the margin isn't rounded.
+- A map that shows none of my places gains nothing from being my favorite, not even in a tie. No margin makes up for an infinite error.
+- A margin that's negative or isn't finite is refused when the favorite is made. -0 counts as 0.
