@@ -66,9 +66,9 @@ There are two demos. `stet build demo/main.stet -o tmp/flight` builds one that c
 **Lines.** Each edge is the shorter arc of a great circle, so to draw a parallel, give a position every degree or two. An edge whose ends have the same longitude follows that meridian, even from pole to pole. Any other with opposite ends is refused. What's drawn is within `tolerance` of the true curve. That's 0.001 radii by default, and can be as fine as 1e-9. Far out on a stereographic map, rounding limits it to about 1e-14 times the square of the distance from the center. If an edge's ends have different longitudes and are d degrees short of opposite, rounding can also move it by up to 1e-13 / d radii on the globe, which the map then stretches, so add a position between such ends. Each vertex's `source` says whether it's an `:original` (with its index), a `:bend`, or a `:cut` at the horizon, the seam or a singularity. A line that comes back to its start is cut like any other, so use `project_area` to fill one.
 
 **Areas.** A ring's last position joins its first, and its edges and the tolerance follow the rules for lines, with the same limits. It encloses the smaller side of the globe, whichever way it runs. If the sides differ by less than a billionth of the globe, it encloses the one on its left, as seen from space. A place is in your area if an odd number of your rings enclose it, so lakes and islands can come in any order. Pass `side: :outside` for the rest of the globe.
-- Join the last vertex of each ring that you get to its first, and fill them all together by the even-odd rule, which is `fill-rule="evenodd"` in SVG. No ring is empty, but one may enclose nothing.
+- Join the last vertex of each ring that you get to its first, and fill them all together by the even-odd rule, which is `fill-rule="evenodd"` in SVG. No ring is empty, but one may enclose nothing. Parts that your own border joins along the map's edge may come back as one ring.
 - A vertex's `source` is `:original(ring, index)`, `:bend`, `:cut` or `:map_edge`. Along your own borders, the vertices are those of a line. Stroke a coast with `project_line`, since rings also run along the map's edge, and may overlap there.
-- A ring that doubles back encloses nothing extra, and one of fewer than three positions encloses nothing. **So the box around the world encloses nothing.** Use its outside, or the outside of no rings, which is the map's outline.
+- A ring that doubles back encloses nothing extra, and one of fewer than three positions encloses nothing. **So the box around the world encloses nothing.** Use its outside, or the outside of no rings, which is the map's outline. A ring of two positions is still refused if a line would refuse its edge.
 - The stereographic's edge is a circle of radius 229,183, and takes 65,536 vertices at the default tolerance. Clip it if your renderer can't draw that far out.
 
 **A ring that crosses itself** has sides that alternate at each crossing, and there's a limit on telling which is smaller. It's always right if all the ring's positions are within 89.999° of their center of mass, as they are if the ring fits in a circle of radius 44°. It's also right if its loops add up to less than half of the globe, each counted as often as the ring goes around it. Any other such ring may have its larger side filled, so split it where it crosses itself.

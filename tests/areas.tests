@@ -247,3 +247,31 @@ test "a sliver between ends that are only just short of opposite encloses nothin
   (from, to) = each(((0.0, 0.0), (179.999998, 0.0)), ((0.0, -90.0), (90.0, 89.999998)))
   expect fills(map, map.project_area([ring_of([from, to])], 0.01), [(50.0, 30.0)]) == [false]
 }
+
+test "a ring of two positions is refused exactly when a line would refuse its edge" {
+  map = map_at(each(Kind.all))
+  opposite = ring_of(each([(10.0, 20.0), (-170.0, -20.0)], [(0.0, 90.0), (30.0, -90.0)]))
+  expect map.project_line(opposite) fails :opposite_ends(0)
+  expect map.project_area([opposite]) fails :opposite_ends(0, 0)
+
+  meridian = ring_of([(30.0, 90.0), (30.0, -90.0)])
+  expect map.project_line(meridian) succeeds
+  expect map.project_area([meridian]) succeeds
+}
+
+test "parts that the ring's own border joins along the map's edge are filled, and keep its order" {
+  // Two teeth reach over the seam, and the border runs along it from one to the other.
+  map = map_at(:mercator)
+  teeth = [
+    (180.0, -30.0),
+    (170.0, -20.0),
+    (180.0, -10.0),
+    (180.0, 10.0),
+    (170.0, 20.0),
+    (180.0, 30.0),
+  ]
+  area = map.project_area([ring_of(teeth + [(-160.0, 0.0)])])
+  expect sketch(area).contains("0.1 0.2 0.3 0.4")
+  expect fills(map, area, [(175.0, -20.0), (175.0, 20.0), (179.0, 0.0), (-170.0, 0.0)])
+    == [true, true, false, true]
+}
