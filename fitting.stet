@@ -10,7 +10,8 @@ pub NoPlaces is Shown {
 }
 
 // Fits one projection of each kind to the places, and returns the best first, as `rank_among` does.
-pub fn rank(places: [Position], goal: Goal = :overall) -> List<Rating> fails NoPlaces {
+pub fn rank(places: [Position], goal: Goal = :overall, favorite: Favorite? = none) -> List<Rating>
+    fails NoPlaces {
   claim fails == places.is_empty()
   claim if succeeds {
     result.size == 4 and every kind: Kind { result.any(rating => rating.projection.kind == kind) }
@@ -21,7 +22,7 @@ pub fn rank(places: [Position], goal: Goal = :overall) -> List<Rating> fails NoP
     every i in 1..result.size { result[i - 1].omitted.size <= result[i].omitted.size }
   }
 
-  claim if succeeds { is_least_distorted_first(result, goal) }
+  claim if succeeds { is_least_distorted_first(result, goal, favorite) }
 
   // What's ranked is the fitted maps, as they show all of these places.
   claim if succeeds {
@@ -30,7 +31,7 @@ pub fn rank(places: [Position], goal: Goal = :overall) -> List<Rating> fails NoP
     }
   }
 
-  rank_among(Kind.all.map(kind => Projection.fitted(kind, places)), places, goal)
+  rank_among(Kind.all.map(kind => Projection.fitted(kind, places)), places, goal, favorite)
 }
 
 // A projection that's centered on the places. It follows a mapmaker's rules of thumb, and doesn't

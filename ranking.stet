@@ -55,32 +55,79 @@ fn typical_error(sum_of_squares: F64, count: F64) -> F64 {
   ((sum_of_squares / count).sqrt() * 1e9).round() / 1e9
 }
 
+// A kind of map to stay with, unless another's error is lower by more than the margin.
+pub type Favorite { pub readonly kind: Kind, pub readonly margin: F64 }
+  where margin.is_finite() and margin >= 0.0
+
+pub data BadMargin { margin: F64 }
+
+pub BadMargin is Shown {
+  fn text(self) -> Text {
+    "the margin {@margin} isn't a finite number that's at least 0"
+  }
+}
+
+// The margin is in the units of the goal's error, so it's in degrees for angles.
+pub fn Favorite.new(kind: Kind, margin: F64) -> Favorite fails BadMargin {
+  if not (margin.is_finite() and margin >= 0.0) { fail BadMargin { margin } }
+  Favorite { kind, margin }
+}
+
+// How much a ranking takes off the error of a map of this kind. Errors differ by whole billionths,
+// so this is the most of those that fit in the margin, and half of one more. That half wins a tie,
+// and is far more than the subtraction can lose to rounding.
+fn Favorite.head_start(self) -> F64 {
+  nearest = (@margin * 1e9).round()
+
+  // A margin that overflows here has no decimal places.
+  if not nearest.is_finite() { return @margin }
+
+  billionths = if nearest / 1e9 <= @margin { nearest } else { nearest - 1.0 }
+  (billionths + 0.5) / 1e9
+}
+
 // Rates your own projections, and returns the best first. One that omits fewer places always comes
-// first. Ties go by the goal's error, then the overall error, and then the order that you gave.
+// first. Ties go by the goal's error, then the overall error, and then the order that you gave. Of
+// those that omit as many, a map of your favorite kind passes any that it's within the margin of.
 pub fn rank_among(
   candidates: [Projection],
   places: [Position],
   goal: Goal = :overall,
+  favorite: Favorite? = none,
 ) -> List<Rating> {
   claim is_permutation(result, candidates.map(candidate => candidate.rate(places)))
 
   // No projection wins by leaving places out.
   claim every i in 1..result.size { result[i - 1].omitted.size <= result[i].omitted.size }
-  claim is_least_distorted_first(result, goal)
+  claim is_least_distorted_first(result, goal, favorite)
 
   // Sorts are stable, so the first one settles the second's ties.
   by_error = candidates
     .map(candidate => candidate.rate(places))
-    .sorted_by(rating => (rating.error_in(goal), rating.error_in(:overall)))
+    .sorted_by(
+      rating => (rating.score(goal, favorite), rating.error_in(goal), rating.error_in(:overall))
+    )
 
   // Without this step, the proof takes a long search.
   prove every later in 0..by_error.size {
     every earlier in 0..later {
-      not is_less_distorted(by_error[later], by_error[earlier], goal)
+      is_favored_over(by_error[earlier], by_error[later], favorite)
+        or not is_less_distorted(by_error[later], by_error[earlier], goal)
     }
   }
 
   by_error.sorted_by(rating => rating.omitted.size)
+}
+
+// The lower is the better. It doesn't depend on the winner, or removing that map could reorder the
+// others. A map with no errors scores infinity, whatever its kind.
+fn Rating.score(self, goal: Goal, favorite: Favorite?) -> F64 {
+  error = @error_in(goal)
+  if favorite is some(usual) and usual.kind == @projection.kind {
+    error - usual.head_start()
+  } else {
+    error
+  }
 }
 
 fn Rating.error_in(self, goal: Goal) -> F64 {
@@ -94,14 +141,21 @@ fn Rating.error_in(self, goal: Goal) -> F64 {
 
 // The claims about rankings are written in terms of these definitions.
 
-// Of any two that omit as many places, the later isn't the less distorted.
-spec fn is_least_distorted_first(ratings: [Rating], goal: Goal) -> Bool {
+// Of any two that omit as many places, the later isn't the less distorted, unless only the earlier
+// is of the favorite kind.
+spec fn is_least_distorted_first(ratings: [Rating], goal: Goal, favorite: Favorite?) -> Bool {
   every later in 0..ratings.size {
     every earlier in 0..later {
       ratings[earlier].omitted.size != ratings[later].omitted.size
+        or is_favored_over(ratings[earlier], ratings[later], favorite)
         or not is_less_distorted(ratings[later], ratings[earlier], goal)
     }
   }
+}
+
+spec fn is_favored_over(rating: Rating, other: Rating, favorite: Favorite?) -> Bool {
+  usual = favorite else return false
+  rating.projection.kind == usual.kind and other.projection.kind != usual.kind
 }
 
 // This doesn't call `error_in`, so that a slip there can't change the claim too.

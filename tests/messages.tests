@@ -1,5 +1,5 @@
 import projections {
-  AreaError, InverseError, LineError, NoPlaces, Obstacle, PositionError, SetupError,
+  AreaError, BadMargin, InverseError, LineError, NoPlaces, Obstacle, PositionError, SetupError,
 }
 
 test "each failure says what's wrong" {
@@ -16,4 +16,5 @@ test "each failure says what's wrong" {
   )
   expect "{AreaError.bad_tolerance(0.0)}" == "the tolerance 0 isn't at least 1e-9"
   expect "{NoPlaces {}}" == "at least one place is needed"
+  expect "{BadMargin { margin: -1.0 }}" == "the margin -1 isn't a finite number that's at least 0"
 }
