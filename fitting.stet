@@ -23,6 +23,7 @@ pub fn rank(places: [Position], goal: Goal = :overall, favorite: Favorite? = non
   }
 
   claim if succeeds { is_least_distorted_first(result, goal, favorite) }
+  claim if succeeds and favorite is some(usual) { keeps_to_margin(result, goal, usual) }
 
   // What's ranked is the fitted maps, as they show all of these places.
   claim if succeeds {

@@ -69,6 +69,9 @@ pub BadMargin is Shown {
 
 // The margin is in the units of the goal's error, so it's in degrees for angles.
 pub fn Favorite.new(kind: Kind, margin: F64) -> Favorite fails BadMargin {
+  claim succeeds == (0.0 <= margin < F64.infinity())
+  claim if succeeds { result.kind == kind and identical(result.margin, margin) }
+
   if not (margin.is_finite() and margin >= 0.0) { fail BadMargin { margin } }
   Favorite { kind, margin }
 }
@@ -77,11 +80,13 @@ pub fn Favorite.new(kind: Kind, margin: F64) -> Favorite fails BadMargin {
 // so this is the most of those that fit in the margin, and half of one more. That half wins a tie,
 // and is far more than the subtraction can lose to rounding.
 fn Favorite.head_start(self) -> F64 {
+  claim result.is_finite() and result >= 0.0
+  claim if @margin <= 1000.0 { result >= 4e-10 and (result - @margin).abs() <= 6e-10 }
+
+  // A margin this wide has no ninth decimal place, and counting its billionths could overflow.
+  if @margin >= 1e7 { return @margin }
+
   nearest = (@margin * 1e9).round()
-
-  // A margin that overflows here has no decimal places.
-  if not nearest.is_finite() { return @margin }
-
   billionths = if nearest / 1e9 <= @margin { nearest } else { nearest - 1.0 }
   (billionths + 0.5) / 1e9
 }
@@ -100,6 +105,7 @@ pub fn rank_among(
   // No projection wins by leaving places out.
   claim every i in 1..result.size { result[i - 1].omitted.size <= result[i].omitted.size }
   claim is_least_distorted_first(result, goal, favorite)
+  claim if favorite is some(usual) { keeps_to_margin(result, goal, usual) }
 
   // Sorts are stable, so the first one settles the second's ties.
   by_error = candidates
@@ -108,12 +114,13 @@ pub fn rank_among(
       rating => (rating.score(goal, favorite), rating.error_in(goal), rating.error_in(:overall))
     )
 
-  // Without this step, the proof takes a long search.
+  // The claims' order holds of any two after the first sort, and the second keeps it for ties.
   prove every later in 0..by_error.size {
     every earlier in 0..later {
-      is_favored_over(by_error[earlier], by_error[later], favorite)
-        or not is_less_distorted(by_error[later], by_error[earlier], goal)
+      not is_due_ahead(by_error[later], by_error[earlier], goal, favorite)
     }
+  } by {
+    scores_follow_the_rules(by_error[later], by_error[earlier], goal, favorite)
   }
 
   by_error.sorted_by(rating => rating.omitted.size)
@@ -158,18 +165,84 @@ spec fn is_favored_over(rating: Rating, other: Rating, favorite: Favorite?) -> B
   rating.projection.kind == usual.kind and other.projection.kind != usual.kind
 }
 
-// This doesn't call `error_in`, so that a slip there can't change the claim too.
 spec fn is_less_distorted(rating: Rating, other: Rating, goal: Goal) -> Bool {
   (some(mine), some(theirs)) = (rating.errors, other.errors) else return false
 
   // A NaN has no place in an order. That no error is one is only tested.
   if mine.overall.is_nan() { return false }
 
-  (my_error, their_error) = match goal {
-    :overall => (mine.overall, theirs.overall)
-    :area => (mine.area, theirs.area)
-    :angle => (mine.angle_degrees, theirs.angle_degrees)
+  (my_error, their_error) = (stated_error(mine, goal), stated_error(theirs, goal))
+  my_error < their_error or (my_error == their_error and mine.overall < theirs.overall)
+}
+
+// Of any two that omit as many places, the later has no right to be ahead by the margin.
+spec fn keeps_to_margin(ratings: [Rating], goal: Goal, favorite: Favorite) -> Bool {
+  every later in 0..ratings.size {
+    every earlier in 0..later {
+      ratings[earlier].omitted.size != ratings[later].omitted.size
+        or not wins_by_margin(ratings[later], ratings[earlier], goal, favorite)
+    }
+  }
+}
+
+// Just one of the two is of the favorite kind, and the margin clearly puts `rating` ahead. What
+// happens within a billionth of the margin is only tested.
+spec fn wins_by_margin(rating: Rating, other: Rating, goal: Goal, favorite: Favorite) -> Bool {
+  (some(mine), some(theirs)) = (rating.errors, other.errors) else return false
+  (my_error, their_error) = (stated_error(mine, goal), stated_error(theirs, goal))
+
+  if mine.overall.is_nan() or not are_moderate(my_error, their_error, favorite.margin) {
+    return false
   }
 
-  my_error < their_error or (my_error == their_error and mine.overall < theirs.overall)
+  if is_favored_over(rating, other, favorite) {
+    my_error <= their_error or my_error - their_error <= favorite.margin - 1e-9
+  } else {
+    is_favored_over(other, rating, favorite) and their_error - my_error >= favorite.margin + 1e-9
+  }
+}
+
+// A proof about rounding needs a range, so larger numbers are left to the tests.
+spec fn are_moderate(error: F64, other: F64, margin: F64) -> Bool {
+  0.0 <= error <= 1000.0 and 0.0 <= other <= 1000.0 and margin <= 1000.0
+}
+
+// This doesn't call `error_in`, so that a slip there can't change the claims too.
+spec fn stated_error(errors: Errors, goal: Goal) -> F64 {
+  match goal {
+    :overall => errors.overall
+    :area => errors.area
+    :angle => errors.angle_degrees
+  }
+}
+
+// The rest is for the proof of `rank_among`.
+
+spec fn is_due_ahead(rating: Rating, other: Rating, goal: Goal, favorite: Favorite?) -> Bool {
+  (is_less_distorted(rating, other, goal) and not is_favored_over(other, rating, favorite))
+    or (favorite is some(usual) and wins_by_margin(rating, other, goal, usual))
+}
+
+proof fn scores_follow_the_rules(rating: Rating, other: Rating, goal: Goal, favorite: Favorite?) {
+  claim if is_less_distorted(rating, other, goal) and not is_favored_over(other, rating, favorite) {
+    rating.score(goal, favorite) <= other.score(goal, favorite)
+  }
+
+  claim if favorite is some(usual) and wins_by_margin(rating, other, goal, usual) {
+    rating.score(goal, favorite) < other.score(goal, favorite)
+  }
+
+  if favorite is some(usual) {
+    head_start_is_the_margin(usual, rating.error_in(goal), other.error_in(goal))
+    head_start_is_the_margin(usual, other.error_in(goal), rating.error_in(goal))
+  }
+}
+
+proof fn head_start_is_the_margin(favorite: Favorite, error: F64, rival: F64) {
+  spec is_in_range = are_moderate(error, rival, favorite.margin)
+  spec score = error - favorite.head_start()
+
+  claim if is_in_range and error <= rival { score < rival }
+  claim if is_in_range and error - rival <= favorite.margin - 1e-9 { score < rival }
+  claim if is_in_range and error - rival >= favorite.margin + 1e-9 { score > rival }
 }
