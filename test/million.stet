@@ -1,7 +1,7 @@
 // Runs the largest input that README.md mentions: a line of a million vertices, and a ranking of as
 // many places. It prints the times, and doesn't judge them, since machines differ.
 
-import projections { Kind, Position, Projection }
+import projections { Favorite, Kind, Position, Projection }
 
 const count = 1_000_000
 
@@ -37,4 +37,9 @@ fn main() {
   ranked = projections.rank(positions)
   Console.print("rank: {Clock.monotonic() - start}")
   if ranked[3].projection.kind != :orthographic { panic("a map that hides half isn't last") }
+
+  restart = Clock.monotonic()
+  favored = projections.rank(positions, favorite: Favorite(:stereographic, 10.0))
+  Console.print("rank with a favorite: {Clock.monotonic() - restart}")
+  if favored[0].projection.kind != :stereographic { panic("the favorite isn't first") }
 }
