@@ -4,7 +4,7 @@ A Stet package for map projections of a sphere: Mercator, Albers's equal-area co
 Add it to your project with `stet add PATH_TO_THIS_FOLDER local/projections`.
 
 ```stet
-import local/projections { Position, Projection }
+import local/projections { Favorite, Position, Projection }
 
 fn main() {
   // Longitude comes first, and both are in degrees.
@@ -32,6 +32,16 @@ fn main() {
 
   best = projections.rank([lisbon, helsinki, tokyo])[0]
   Console.print(best.projection.kind.name)  // conic
+
+  // Stay with Mercator, unless another map's error is lower by more than 0.002.
+  indonesia = [
+    Position(95.0, 5.0),
+    Position(107.0, -6.0),
+    Position(119.0, -5.0),
+    Position(141.0, -3.0),
+  ]
+  chart = projections.rank(indonesia, favorite: Favorite(:mercator, 0.002))[0]
+  Console.print(chart.projection.kind.name)  // mercator, though the conic is a little better
 }
 ```
 
@@ -52,8 +62,9 @@ There are two demos. `stet build demo/main.stet -o tmp/flight` builds one that c
 | `map.project_line(positions, tolerance)` | Returns the `pieces` to draw, and the positions that were `omitted`, with reasons | `:opposite_ends`, `:bad_tolerance` |
 | `map.project_area(rings, tolerance, side)` | Returns the closed `rings` to fill, and the positions that were `omitted`, with reasons | The same, and `:opposite_ends` has the ring and the index |
 | `map.rate(places)` | Returns the places that it omits, and its typical errors at the rest | |
-| `rank(places, goal)` | Rates one fitted map of each kind, best first | `NoPlaces` |
-| `rank_among(maps, places, goal)` | The same for your own maps | |
+| `Favorite(kind, margin)` | Names a kind of map for a ranking to prefer | `BadMargin` |
+| `rank(places, goal, favorite)` | Rates one fitted map of each kind, best first | `NoPlaces` |
+| `rank_among(maps, places, goal, favorite)` | The same for your own maps | |
 
 **Coordinates.** The center is at (0, 0), where x grows to the east and y to the north. The unit is the sphere's radius, so multiply by 6,371 for kilometers. Mercator and the conic keep the poles as their axis, and their seam is the meridian opposite the center.
 
@@ -74,6 +85,11 @@ There are two demos. `stet build demo/main.stet -o tmp/flight` builds one that c
 **A ring that crosses itself** has sides that alternate at each crossing, and there's a limit on telling which is smaller. It's always right if all the ring's positions are within 89.999° of their center of mass, as they are if the ring fits in a circle of radius 44°. It's also right if its loops add up to less than half of the globe, each counted as often as the ring goes around it. Any other such ring may have its larger side filled, so split it where it crosses itself.
 
 **Ranking.** The map that omits the fewest places comes first, and then the least distorted. The goal is `:overall` (the default), `:area` or `:angle`. Each map is rated on the places that it shows, so two that omit as many may be compared on different places. Adding or removing a candidate never changes the order of the others.
+
+**A favorite** is optional. A map of its kind goes ahead of any other kind's whose error for your goal is no more than the margin below its own, so it comes first if it's that close to the winner. The margin is in the units of that error, which are degrees for `:angle`, and must be finite and at least 0. The difference is taken to nine decimal places, so with a margin of 0, your favorite wins a tie.
+- It never passes a map that omits fewer places, and gains nothing if it shows none of them.
+- If it's too far behind the winner, it still passes the other maps that it's close to.
+- Ratings don't change. Your kind's maps keep their order among themselves, and so do the rest.
 
 A line of a million short edges takes under a second, and so does ranking a million places. Long edges need bends, and a million of those can take ten seconds or more at the default tolerance. An area of a million short edges takes about a second, in one ring or ten thousand, or about three if every edge is cut.
 
@@ -100,9 +116,11 @@ These hold for every call that returns. Each says where its proof stops.
 
 **Rankings**
 - A rating lists exactly the places that its map can't show, and has errors unless that's all of them.
-- `rank_among` has each candidate once. `rank` has the fitted map of each kind, rated on all of your places, and fails only if there are none. Where those maps are centered is only tested.
-- Neither puts a map above one that omits fewer places.
-- Of two that omit as many, neither puts first the one with the larger error for your goal, or on a tie, the larger overall error. The errors' values are only tested, and so is that none is NaN, which the proof leaves out.
+- `rank_among` has each candidate once. `rank` has the fitted map of each kind, rated on all of your places, and fails only if there are none. With or without a favorite, each rating is the one that `rate` gives. Where the fitted maps are centered is only tested.
+- Neither puts a map above one that omits fewer places, even your favorite.
+- Of two that omit as many, neither puts first the one with the larger error for your goal, or on a tie, the larger overall error, unless it's of your favorite kind and the other isn't. The errors' values are only tested, and so is that none is NaN, which the proof leaves out.
+- A margin is refused exactly when it's negative or isn't finite, and a favorite has the kind and the margin that you gave it.
+- A map of your favorite kind is ahead of another kind's that omits as many if its error is no larger, or is larger by less than the margin. It's behind if its error is larger by more than the margin. The proof leaves out a difference that's within a billionth of the margin, errors and margins over 1,000, and maps that have no errors, so those are only tested.
 
 ## What's only tested
 All the trigonometry is, mostly on generated input that leans toward the poles, the seam and the horizon.
@@ -115,6 +133,7 @@ All the trigonometry is, mostly on generated input that leans toward the poles, 
 - That an area's borders are the pieces of its lines, that its outline follows the map's edge, and that a ring which doesn't cross itself gets no bridge along that edge.
 - Distortion, against the stretch of a tiny projected cross.
 - A ranking's errors, that maps which distort alike tie, that a full tie keeps your order, that adding or removing a candidate doesn't reorder the others, and the fitted centers and parallels.
+- A ranking with a favorite, against a slow model that picks one winner at a time, with margins at and beside the differences between errors. That naming a favorite or widening its margin never moves it down, and that its maps and the rest each keep exactly the order that they had.
 - The tolerances and limits that this page and NOTES.md state, and the example's output. Scripts run a million vertices, edges and places, but don't judge their times.
 
 ## What's checked at run time

@@ -1,7 +1,7 @@
 // The numbers that README.md and NOTES.md state. They're written out here, and not imported, so
 // that changing one in the code fails a test. Change the documents along with them.
 
-import projections { Kind, Point, Position, Projection }
+import projections { Favorite, Kind, Point, Position, Projection }
 import random
 import ./globe { any_projection, between, gap, travel }
 
@@ -119,4 +119,13 @@ test "the README's example gives what its comments say" {
   area = globe.project_area([[lisbon, helsinki, tokyo]])
   expect area.rings.size == 1 and area.omitted.size == 1
   expect projections.rank([lisbon, helsinki, tokyo])[0].projection.kind == :conic
+
+  indonesia = [
+    Position(95.0, 5.0),
+    Position(107.0, -6.0),
+    Position(119.0, -5.0),
+    Position(141.0, -3.0),
+  ]
+  chart = projections.rank(indonesia, favorite: Favorite(:mercator, 0.002))[0]
+  expect chart.projection.kind == :mercator
 }
