@@ -94,33 +94,32 @@ There are two demos. `stet build demo/main.stet -o tmp/flight` builds one that c
 A line of a million short edges takes under a second, and so does ranking a million places. Long edges need bends, and a million of those can take ten seconds or more at the default tolerance. An area of a million short edges takes about a second, in one ring or ten thousand, or about three if every edge is cut.
 
 ## What's proved
-These hold for every call that returns. Each says where its proof stops.
+These hold for every call that returns. **None of the geometry is proved.** The rules take the package's word for which places are visible, where they're drawn, which ends are opposite and how large a map's errors are. Those are only tested, and so are the round trip, a line's curve and which points an area fills.
 
 **Positions and points**
-- A position is accepted exactly when its longitude is finite and its latitude is from -90 to 90, and one that's in range is kept as it is. Wrapping a longitude is only tested.
-- A projection has the kind and the center that you gave it. A conic's parallels are refused exactly when one isn't from -89.999 to 89.999. Which centers are refused is only tested.
-- Only a conic has parallels. They're exactly the two that you gave, in your order, or the center's latitude twice. Which ones a fitted conic chooses, and that the southern one is first, is only tested.
+- A position is accepted exactly when its longitude is finite and its latitude is from -90 to 90. One that's in range is kept as it is. Wrapping a longitude is only tested.
+- A projection has the kind and the center that you gave it. Which centers are refused is only tested.
+- Only a conic has parallels. They're exactly the two that you gave, in your order, or the center's latitude twice. They're refused exactly when one isn't from -89.999 to 89.999.
 - A conic that you make from another's center and parallels is identical to it. That making it is never refused is only tested.
-- `project` and `distortion` fail exactly when `obstacle` gives a reason, and with that reason. It's `:hidden_side` on the orthographic, and `:singularity` on the others. That it gives one for the right places is only tested.
+- `project` and `distortion` fail exactly when `obstacle` gives a reason, and with that reason. It's `:hidden_side` on the orthographic, and `:singularity` on the others.
 - `invert` refuses a point that isn't finite. Which other points it refuses is only tested.
 
-**Lines**
-- Every visible vertex of a line is in the result once, in its original order, at the point that `project` gives it. Every other one is listed with its reason, and no piece is empty.
-- No piece joins the visible vertices on either side of an omitted one. That a line also breaks at the seam, or at a singularity between two visible vertices, is only tested.
-- `project_line` hands your tolerance, unchanged, to the code that draws each edge. That the drawing meets it is only tested.
-- A line is refused exactly when its tolerance isn't at least 1e-9, or an edge's ends have different longitudes and were found to be opposite, and the failure names that edge. Finding opposite ends is only tested.
-
-**Areas**
-- Every visible position of your rings is in the result once, at the point that `project` gives it, and no other is there. Every other one is listed with its ring, its index and its reason, and no ring is empty. That they keep their order between cuts is only tested.
-- An area is refused exactly when its tolerance isn't at least 1e-9, or an edge's ends have different longitudes and were found to be opposite, counting each ring's closing edge. The failure names such an edge. That it's the first is only tested.
+**Lines and areas**
+- Each visible position is in the result once, as an `:original` vertex at the point that `project` gives it. Every other one is left out, and listed with its reason. No piece or ring is empty.
+- A line's positions keep their order. That a ring's do, between cuts, is only tested.
+- A line breaks wherever one of its positions is left out. That it also breaks at the seam, or at a singularity between two visible positions, is only tested.
+- Each edge of a line is drawn with the tolerance that you gave. That the drawing meets it is only tested.
+- A line or an area is refused exactly when its tolerance isn't at least 1e-9, or an edge has opposite ends with different longitudes. A ring's closing edge counts too. The failure says which it was, and names an edge that's at fault. That an area's failure names the first is only tested.
 
 **Rankings**
-- A rating lists exactly the places that its map can't show, and has errors unless that's all of them.
-- `rank_among` has each candidate once. `rank` has the fitted map of each kind, rated on all of your places, and fails only if there are none. With or without a favorite, each rating is the one that `rate` gives. Where the fitted maps are centered is only tested.
-- Neither puts a map above one that omits fewer places, even your favorite.
-- Of two that omit as many, neither puts first the one with the larger error for your goal, or on a tie, the larger overall error, unless it's of your favorite kind and the other isn't. The errors' values are only tested, and so is that none is NaN, which the proof leaves out.
-- A margin is refused exactly when it's negative or isn't finite, and a favorite has the kind and the margin that you gave it.
-- A map of your favorite kind is ahead of another kind's that omits as many if its error is no larger, or is larger by less than the margin. It's behind if its error is larger by more than the margin. The proof leaves out a difference that's within a billionth of the margin, errors and margins over 1,000, and maps that have no errors, so those are only tested.
+- A rating lists exactly the places that its map can't show. It has errors unless the map shows none.
+- `rank_among` has each candidate once. `rank` has the fitted map of each kind, and fails only if you give it no places. Which center and parallels a fitted map gets is only tested, and so is that its southern parallel is first.
+- Each rating is the one that `rate` gives for all of your places, with or without a favorite.
+- No map ranks above one that omits fewer places, not even your favorite.
+- Of two maps that omit as many, the one with the lower error for your goal comes first, and in a tie, the one with the lower overall error. The only exception is that a map of your favorite kind may pass one of another kind.
+- Your favorite is ahead of another kind's map that omits as many if its error is no more than the margin above that map's, and behind it otherwise. This is only tested where an error or the margin is over 1,000, or your favorite is worse by the margin, give or take a billionth.
+- The proofs of the last two rules assume that both maps have errors, and that none is NaN. That no error is NaN is only tested, and so is the order of maps that show none of your places.
+- A margin is refused exactly when it's negative or isn't finite. A favorite has the kind and the margin that you gave it.
 
 ## What's only tested
 All the trigonometry is, mostly on generated input that leans toward the poles, the seam and the horizon.
