@@ -139,13 +139,53 @@ test "no rings give no rings, and their outside is the whole map" {
   expect measure(whole.rings[0]).is_near(12.566, 0.02)
 }
 
-test "the box around the world encloses nothing" {
+test "the world's box encloses the whole globe" {
   (map, side) = (
     each(albers(), map_at(:mercator), map_at(:stereographic), map_at(:orthographic)),
     each(Side.all),
   )
   expect fills(map, map.project_area([ring_of(world_box)], side: side), [(10.0, 45.0)])
-    == [side == :outside]
+    == [side == :inside]
+}
+
+test "the world's box with an island as a hole fills the sea" {
+  map = map_at(each(Kind.mercator, Kind.orthographic))
+  longer = ring_of([
+    (180.0, 90.0),
+    (-180.0, 90.0),
+    (-180.0, 0.0),
+    (-180.0, -90.0),
+    (0.0, -90.0),
+    (180.0, -90.0),
+    (180.0, 90.0),
+  ])
+
+  box = each(ring_of(world_box), ring_of(world_box).reversed(), longer)
+  area = map.project_area([box, ring_of([(0.0, 0.0), (20.0, 0.0), (10.0, 20.0)])])
+  expect fills(map, area, [(-40.0, 0.0), (10.0, 5.0)]) == [true, false]
+}
+
+test "the world's box is the whole map, and a second one takes it away" {
+  (map, box) = (albers(), ring_of(world_box))
+  expect map.project_area([box]).rings.sum(ring => measure(ring)).is_near(12.566, 0.02)
+  expect fills(map, map.project_area([box, box]), [(10.0, 45.0)]) == [false]
+}
+
+test "a ring that isn't quite the world's box encloses its smaller side" {
+  (map, box) = (map_at(each(Kind.all)), ring_of(world_box))
+  ring = each(
+    ring_of([(-180.0, -23.0), (180.0, -23.0), (180.0, 23.0), (-180.0, 23.0)]),
+    ring_of([(-180.0, -90.0), (180.0, -90.0), (180.0, 89.9), (-180.0, 89.9)]),
+    ring_of([(-179.9, -90.0), (180.0, -90.0), (180.0, 90.0), (-179.9, 90.0)]),
+    ring_of([(0.0, -90.0), (360.0, -90.0), (360.0, 90.0), (0.0, 90.0)]),
+    box + box,
+    box + box.reversed(),
+    box + [Position(-170.0, 0.0)],
+    box[..3] + [Position(-180.0, 0.0)],
+    box[..3] + [Position(180.0, 0.0), box[3]],
+  )
+
+  expect fills(map, map.project_area([ring], 0.1), [(10.0, 45.0), (10.0, 0.0)]) == [false, false]
 }
 
 test "a ring of fewer than three positions encloses nothing, and keeps them" {
