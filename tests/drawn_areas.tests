@@ -5,7 +5,7 @@ import projections {
 }
 import random
 import ./enclosing { Model, model_of }
-import ./filling { is_filled }
+import ./filling { is_filled, ring_of }
 import ./globe {
   any_position, any_stretched_projection, awkward_position, between, degrees_between, travel,
 }
@@ -31,6 +31,24 @@ test "a point is filled exactly when its place is in the area" (seed: u32) {
       and (models.count(model => model.encloses(on_map)) % 2 == 1) == (side == :inside)
 
     expect is_filled(area, point) == is_in_area or is_near_a_border(map, rings, point, tolerance)
+  }
+}
+
+test "the world's box with holes fills the same places as the outside of those holes" (seed: u32) {
+  set_time_limit(120s)
+  var rng = random.new(seed)
+  map = any_map(edit rng, each(Kind.all))
+  holes = List.filled_by(rng.below(3), _ => any_ring(edit rng, map.center))
+  var rings = copy holes
+  rings.insert(rng.below(holes.size + 1), any_world_box(edit rng))
+
+  tolerance = any_tolerance(edit rng, map)
+  (sea, outside) =
+    (map.project_area(rings, tolerance), map.project_area(holes, tolerance, :outside))
+  for _ in 0..24 {
+    point = any_probe(edit rng, map, sea, tolerance)
+    expect is_filled(sea, point) == is_filled(outside, point)
+      or is_near_a_border(map, rings, point, tolerance)
   }
 }
 
@@ -181,9 +199,54 @@ fn on_grid(edit rng: random.Rng) -> Position {
   Position(45.0 * F64(rng.below(9) - 4), 45.0 * F64(rng.below(5) - 2))
 }
 
-// It may be short, cross itself, double back, follow a whole meridian or have ends that are nearly
-// opposite, but no edge is refused.
+// It starts anywhere and runs either way, and may have repeats and other positions on its sides.
+fn any_world_box(edit rng: random.Rng) -> List<Position> {
+  corners = ring_of([(-180.0, -90.0), (180.0, -90.0), (180.0, 90.0), (-180.0, 90.0)])
+  var ring = List<Position>()
+  for side, corner in corners {
+    ring.push(corner)
+    for _ in 0..rng.below(4) {
+      other = any_position(edit rng)
+      ring.push(match rng.below(4) {
+        0 => ring[ring.size - 1]
+        _ if side % 2 == 0 => Position(other.longitude, corner.latitude)
+        else => Position(corner.longitude, other.latitude)
+      })
+    }
+  }
+
+  if rng.below(2) == 0 { ring.reverse() }
+  start = rng.below(ring.size)
+  ring[start..] + ring[..start + rng.below(2)]
+}
+
+// It may be short, cross itself, double back, follow a whole meridian, have ends that are nearly
+// opposite, or be the world's box or nearly that, but no edge is refused.
 fn any_ring(edit rng: random.Rng, center: Position) -> List<Position> {
+  ring = if rng.below(8) == 0 { any_box_or_near_miss(edit rng) } else { any_walk(edit rng, center) }
+  for i, from in ring {
+    to = ring[(i + 1) % ring.size]
+    if from.longitude != to.longitude and degrees_between(from, to) > 179.9999989 {
+      return any_ring(edit rng, center)
+    }
+  }
+
+  ring
+}
+
+fn any_box_or_near_miss(edit rng: random.Rng) -> List<Position> {
+  var ring = any_world_box(edit rng)
+  at = rng.below(ring.size)
+  match rng.below(4) {
+    0 => ring[at] = any_position(edit rng)
+    1 => ring.append(copy ring)
+    else => {}
+  }
+
+  ring
+}
+
+fn any_walk(edit rng: random.Rng, center: Position) -> List<Position> {
   (style, hub) = (rng.below(4), awkward_position(edit rng, center))
   reach = if rng.below(2) == 0 { 90.0 } else { 10.0.pow(between(edit rng, -4.0, 2.0)) }
   var ring = List<Position>()
@@ -206,13 +269,6 @@ fn any_ring(edit rng: random.Rng, center: Position) -> List<Position> {
         )
       )
       else => {}
-    }
-  }
-
-  for i, from in ring {
-    to = ring[(i + 1) % ring.size]
-    if from.longitude != to.longitude and degrees_between(from, to) > 179.9999989 {
-      return any_ring(edit rng, center)
     }
   }
 

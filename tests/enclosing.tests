@@ -19,6 +19,8 @@ pub data Model { corners: List<Xyz>, is_flipped: Bool }
 // Returns none if the sides are too nearly equal to count, or the ring is past README.md's limit
 // for one that crosses itself.
 pub fn model_of(ring: [Position]) -> Model? {
+  if outlines_the_world(ring) { return Model { corners: [], is_flipped: true } }
+
   var corners = List<Xyz>()
   for i, position in ring {
     corners.push(xyz(position))
@@ -39,6 +41,21 @@ pub fn model_of(ring: [Position]) -> Model? {
   for position in ring { total = mix(total, 1.0, xyz(position), 1.0) }
   if not ring.all(position => dot(xyz(position), total) > 0.001) { return none }
   Model { corners, is_flipped: winding(corners, mix(total, -1.0, apex, 1e-5)) % 2 != 0 }
+}
+
+// Plotted by longitude and latitude, the ring keeps to the frame of the plot, and has its area.
+fn outlines_the_world(ring: [Position]) -> Bool {
+  var twice = 0.0
+  for i, a in ring {
+    b = ring[(i + 1) % ring.size]
+    if (a.longitude + b.longitude).abs() < 360.0 and (a.latitude + b.latitude).abs() < 180.0 {
+      return false
+    }
+
+    twice += a.longitude * b.latitude - a.latitude * b.longitude
+  }
+
+  (twice.abs() / 2.0).is_near(360.0 * 180.0, 1.0)
 }
 
 pub fn Model.encloses(self, place: Position) -> Bool {
