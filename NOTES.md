@@ -18,6 +18,7 @@
 11. A favorite changes only the order. Every map's rating is exactly what it is without one.
 12. Naming a favorite, or widening its margin, never moves a map of that kind down.
 13. The maps of my favorite kind keep the order that they have without a favorite, and so do all the rest.
+14. The world's box with holes fills the same places as the outside of those holes.
 
 ## Other rules
 - Mercator and the conic keep north up. The center sets the middle meridian, the origin and, unless a conic is given parallels, the latitude where the scale is true.
@@ -28,6 +29,7 @@
 - An edge whose ends have the same longitude follows that meridian, even from pole to pole, and is bent and cut like any other. Longitudes are compared after wrapping, so 390 is the same as 30, but -180 isn't the same as 180.
 - Any other edge whose ends are within 0.000001° of opposite is refused, and its whole line with it. One whose ends are only nearly opposite is drawn, within the rounding limit that README.md states.
 - A ring of two positions is refused if a line would refuse its edge.
+- The world's box is judged by its wrapped longitudes. Each of its edges has to run along one side, and may double back there. A ring that goes around it twice isn't the box.
 - Parts of a ring that my own border joins along the map's edge may come back as one ring.
 - Each of an area's rings is closed by itself, so a lake that's cut comes back as rings of its own, which overlap its land's along the map's edge. The results are in the order of the rings that they came from.
 - Where a ring leaves the map at one of my positions, it has no cut, as a line has none. A vertex of the map's edge comes next, at that same point if no other is needed. So two positions with only bends between them are always the ends of one of my edges.

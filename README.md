@@ -79,7 +79,9 @@ There are two demos. `stet build demo/main.stet -o tmp/flight` builds one that c
 **Areas.** A ring's last position joins its first, and its edges and the tolerance follow the rules for lines, with the same limits. It encloses the smaller side of the globe, whichever way it runs. If the sides differ by less than a billionth of the globe, it encloses the one on its left, as seen from space. A place is in your area if an odd number of your rings enclose it, so lakes and islands can come in any order. Pass `side: :outside` for the rest of the globe.
 - Join the last vertex of each ring that you get to its first, and fill them all together by the even-odd rule, which is `fill-rule="evenodd"` in SVG. No ring is empty, but one may enclose nothing. Parts that your own border joins along the map's edge may come back as one ring.
 - A vertex's `source` is `:original(ring, index)`, `:bend`, `:cut` or `:map_edge`. Along your own borders, the vertices are those of a line. Stroke a coast with `project_line`, since rings also run along the map's edge, and may overlap there.
-- A ring that doubles back encloses nothing extra, and one of fewer than three positions encloses nothing. **So the box around the world encloses nothing.** Use its outside, or the outside of no rings, which is the map's outline. A ring of two positions is still refused if a line would refuse its edge.
+- A ring that doubles back encloses nothing extra, and one of fewer than three positions encloses nothing. A ring of two positions is still refused if a line would refuse its edge. The outside of no rings is the map's outline.
+- The world's box is the one ring that encloses the whole globe, so an ocean can be that box with its islands as holes. It goes once around through (-180, -90), (180, -90), (180, 90) and (-180, 90), with any other positions on its sides. It may start anywhere, run either way and repeat a position.
+- **Any other band or box that's over 180° wide may not fill what you mean,** since each edge takes the shorter arc and each ring the smaller side. The tropics as (-180, -23), (180, -23), (180, 23), (-180, 23) fill nothing, and nor does the box from 0 to 360. A box from -100 to 100 fills the Pacific. Give a position every degree or two along its parallels, and if it covers over half of the globe, split it into narrower boxes.
 - The stereographic's edge is a circle of radius 229,183, and takes 65,536 vertices at the default tolerance. Clip it if your renderer can't draw that far out.
 
 **A ring that crosses itself** has sides that alternate at each crossing, and there's a limit on telling which is smaller. It's always right if all the ring's positions are within 89.999° of their center of mass, as they are if the ring fits in a circle of radius 44°. It's also right if its loops add up to less than half of the globe, each counted as often as the ring goes around it. Any other such ring may have its larger side filled, so split it where it crosses itself.
@@ -128,7 +130,7 @@ All the trigonometry is, mostly on generated input that leans toward the poles, 
 - Bending and breaking, against a slow model that projects a line point by point. Edges along the horizon or the seam are compared with the rim of the disk or the straight meridian instead. Fine tolerances and very narrow conics are checked at positions along an edge. That bending always finishes isn't proved either.
 - That an edge from pole to pole follows its meridian, against positions along it and against the same line with a position on the equator.
 - That a line is drawn just as its edges are one by one, and that each cut is on the boundary that it names.
-- Which points an area fills, against a slow model that counts places all over the globe, and which side a ring encloses in a tie.
+- Which points an area fills, against a slow model that counts places all over the globe, and which side a ring encloses in a tie. That the world's box with holes fills the same places as the outside of those holes.
 - That an area's borders are the pieces of its lines, that its outline follows the map's edge, and that a ring which doesn't cross itself gets no bridge along that edge.
 - Distortion, against the stretch of a tiny projected cross.
 - A ranking's errors, that maps which distort alike tie, that a full tie keeps your order, that adding or removing a candidate doesn't reorder the others, and the fitted centers and parallels.

@@ -19,8 +19,8 @@ pub AreaError is Shown {
 
 // Projects the area that's inside an odd number of rings, or with `side: :outside`, the rest of the
 // globe. A ring's last position joins its first, and it encloses the smaller side of the globe,
-// whichever way it runs. Its edges are drawn as a line's are, and wherever it runs off the map,
-// it's closed along the map's edge.
+// whichever way it runs, except that the world's box encloses all of it. Its edges are drawn as a
+// line's are, and wherever it runs off the map, it's closed along the map's edge.
 pub fn Projection.project_area(
   self,
   rings: [List<Position>],
@@ -69,6 +69,9 @@ pub fn Projection.project_area(
 
     // By the even-odd rule, a second outline would only cancel the first.
     needs_outline = needs_outline != closed.needs_outline
+
+    // The box was closed around its smaller side, which is nothing.
+    if is_world_box(positions) { needs_outline = not needs_outline }
   }
 
   if needs_outline { area.rings.push(outline.whole()) }

@@ -10,6 +10,7 @@ import ./areas/area as areas { times_in }
 import ./areas/closing { Closed, close_ring }
 import ./areas/enclosure { Arc }
 import ./areas/outline { Outline }
+import ./areas/world_box { is_world_box }
 import ./formulas/azimuthal { Orthographic, Stereographic }
 import ./formulas/conic { Conic }
 import ./formulas/distortion as distortions
