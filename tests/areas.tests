@@ -90,6 +90,19 @@ test "a ring around the stereographic's far point is filled out to the map's edg
   expect sketch(map.project_area([ring_of(polar_square)], side: :outside)) == "0.0 0.1 0.2 0.3"
 }
 
+test "contours that are closed through the far point don't each carry the map's edge" {
+  (map, count) = (map_at(:stereographic, 0.0, 90.0), each(100, 101))
+  contours = List.filled_by(count, ring => {
+    coast = List.filled_by(37, i => Position(10.0 * F64(i) - 180.0, -60.0 - F64(ring) / 10.0))
+    coast + ring_of([(180.0, -90.0), (-180.0, -90.0)])
+  })
+
+  area = map.project_area(contours)
+  expect area.rings.sum(ring => ring.size) < 125_000
+  expect fills(map, area, [(10.0, -60.05), (10.0, -80.0), (10.0, 0.0)])
+    == [true, count == 101, false]
+}
+
 test "a hidden ring gives no rings, and its outside is the whole disk" {
   map = map_at(:orthographic, 0.0, 90.0)
   area = map.project_area([ring_of(polar_square)])
