@@ -191,6 +191,7 @@ test "a ring that isn't quite the world's box encloses its smaller side" {
     ring_of([(-180.0, -90.0), (180.0, -90.0), (180.0, 89.9), (-180.0, 89.9)]),
     ring_of([(-179.9, -90.0), (180.0, -90.0), (180.0, 90.0), (-179.9, 90.0)]),
     ring_of([(0.0, -90.0), (360.0, -90.0), (360.0, 90.0), (0.0, 90.0)]),
+    box[..2] + [Position(179.99999999999997, 58.0)] + box[2..],
     box + box,
     box + box.reversed(),
     box + [Position(-170.0, 0.0)],

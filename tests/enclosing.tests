@@ -48,14 +48,17 @@ fn outlines_the_world(ring: [Position]) -> Bool {
   var twice = 0.0
   for i, a in ring {
     b = ring[(i + 1) % ring.size]
-    if (a.longitude + b.longitude).abs() < 360.0 and (a.latitude + b.latitude).abs() < 180.0 {
-      return false
-    }
-
+    if not sides_at(a).any(side => sides_at(b).has(side)) { return false }
     twice += a.longitude * b.latitude - a.latitude * b.longitude
   }
 
   (twice.abs() / 2.0).is_near(360.0 * 180.0, 1.0)
+}
+
+fn sides_at(position: Position) -> List<Int> {
+  (x, y) = (position.longitude, position.latitude)
+  is_on = [x == -180.0, x == 180.0, y == -90.0, y == 90.0]
+  [0, 1, 2, 3].filter(side => is_on[side])
 }
 
 pub fn Model.encloses(self, place: Position) -> Bool {
