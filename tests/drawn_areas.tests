@@ -7,7 +7,7 @@ import random
 import ./enclosing { Model, model_of }
 import ./filling { is_filled, ring_of }
 import ./globe {
-  any_position, any_stretched_projection, awkward_position, between, degrees_between, travel,
+  any_position, any_stretched_projection, awkward_position, between, degrees_between, gap, travel,
 }
 import ./tracing { Polylines, halfway, is_within }
 
@@ -23,6 +23,17 @@ test "a point is filled exactly when its place is in the area" (seed: u32) {
   }
 
   (tolerance, side) = (any_tolerance(edit rng, map), Side.all[rng.below(2)])
+  check_fill(edit rng, map, rings, models, tolerance, side)
+}
+
+fn check_fill(
+  edit rng: random.Rng,
+  map: Projection,
+  rings: [List<Position>],
+  models: [Model],
+  tolerance: F64,
+  side: Side,
+) {
   area = map.project_area(rings, tolerance, side)
   for _ in 0..24 {
     point = any_probe(edit rng, map, area, tolerance)
@@ -150,6 +161,73 @@ test "a ring that doesn't cross itself only follows the map's edge where it encl
         or is_within(borders_of(map, [ring], tolerance), middle, 3.0 * tolerance)
     }
   }
+}
+
+test "rings that leave the map and come back the same way have its edge once at most" (seed: u32) {
+  set_time_limit(120s)
+  var rng = random.new(seed)
+  map = any_map(edit rng, each(Kind.all))
+  rings = List.filled_by(1 + rng.below(4), _ => any_ring_around_the_edge(edit rng, map))
+  (tolerance, side) = (any_tolerance(edit rng, map), Side.all[rng.below(2)])
+
+  area = map.project_area(rings, tolerance, side)
+  whole = map.project_area([], tolerance, :outside).rings[0]
+  is_edge_filled = (rings.size % 2 == 1) == (side == :inside)
+  expect (area.rings.last() == whole) == is_edge_filled
+
+  laps = area.rings.sum(ring => length_along_the_edge(ring)) / length_along_the_edge(whole)
+  expect laps.is_near(F64(Int(is_edge_filled)), 1e-6)
+
+  models = rings.map(ring => model_of(ring) else panic("it's well under half of the globe"))
+  check_fill(edit rng, map, rings, models, tolerance, side)
+}
+
+fn length_along_the_edge(ring: [AreaVertex]) -> F64 {
+  var length = 0.0
+  for i, from in ring {
+    to = ring[(i + 1) % ring.size]
+    if from.source == :map_edge or to.source == :map_edge { length += gap(from.point, to.point) }
+  }
+
+  length
+}
+
+// It encloses the map's whole edge, and runs off the map and back, once or more.
+fn any_ring_around_the_edge(edit rng: random.Rng, map: Projection) -> List<Position> {
+  (middle, bearing) = (map.center.longitude, between(edit rng, 0.0, 360.0))
+  (near, far) = (between(edit rng, 1.0, 15.0), between(edit rng, 1.0, 15.0))
+  var ring = match map.kind {
+    :stereographic => circle(map.center, bearing, 180.0 - near)
+    :orthographic => {
+      circle(map.center, bearing, 90.0 - near) + circle(map.center, bearing, 90.0 + far).reversed()
+    }
+    :mercator | :conic => ring_of([
+      (middle + 180.0 - near, 0.0),
+      (middle, 90.0 - far),
+      (middle - 180.0 + near, 0.0),
+      (middle, far - 90.0),
+    ])
+  }
+
+  for _ in 0..=rng.below(3) {
+    at = rng.below(ring.size)
+    turn = match map.kind {
+      :stereographic => Position(middle + 180.0, -map.center.latitude)
+      :orthographic => travel(ring[at], between(edit rng, 0.0, 360.0), 30.0)
+      :mercator | :conic => Position(bearing, 90.0.copysign(ring[at].latitude))
+    }
+
+    ring = ring[..at + 1] + [turn] + ring[at..]
+  }
+
+  if rng.below(2) == 0 { ring.reverse() }
+  start = rng.below(ring.size)
+  ring[start..] + ring[..start]
+}
+
+// It ends where it starts, which is at the bearing.
+fn circle(center: Position, bearing: F64, radius: F64) -> List<Position> {
+  List.filled_by(13, i => travel(center, bearing + 30.0 * F64(i), radius))
 }
 
 test "the outside of no rings follows the true edge of the map" (seed: u32) {
