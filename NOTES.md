@@ -33,7 +33,7 @@
 - Parts of a ring that my own border joins along the map's edge may come back as one ring.
 - Each of an area's rings is closed by itself, so a lake that's cut comes back as rings of its own, which overlap its land's along the map's edge. The results are in the order of the rings that they came from.
 - Where a ring leaves the map at one of my positions, it has no cut, as a line has none. A vertex of the map's edge comes next, at that same point if no other is needed. So two positions with only bends between them are always the ends of one of my edges.
-- The whole of the map's edge is in an area at most once, as its last ring. The outside of an area is the same rings, with that one added or taken away.
+- The whole of the map's edge is in an area at most once, as its last ring. The outside of an area is the same rings, with that one added or taken away. On any map, a ring that encloses all of the edge shares that one, even if it runs off the map and back. So does one that leaves out less than 1/40,000 of the edge, taking each side or quarter as equally long.
 - An area's tolerance is judged before its edges, and its failure names the first edge that's at fault.
 - A conic's parallels read back in degrees, exactly as they were given and in that order. A fitted conic has the southern one first, and the other three kinds have none.
 - A conic that's made from a center alone has the center's latitude as both parallels. On the equator it's Lambert's equal-area cylinder.

@@ -82,7 +82,7 @@ There are two demos. `stet build demo/main.stet -o tmp/flight` builds one that c
 - A ring that doubles back encloses nothing extra, and one of fewer than three positions encloses nothing. A ring of two positions is still refused if a line would refuse its edge. The outside of no rings is the map's outline.
 - The world's box is the one ring that encloses the whole globe, so an ocean can be that box with its islands as holes. It goes once around through (-180, -90), (180, -90), (180, 90) and (-180, 90), with any other positions on its sides. It may start anywhere, run either way and repeat a position.
 - **Any other band or box that's over 180° wide may not fill what you mean,** since each edge takes the shorter arc and each ring the smaller side. The tropics as (-180, -23), (180, -23), (180, 23), (-180, 23) fill nothing, and nor does the box from 0 to 360. A box from -100 to 100 fills the Pacific. Give a position every degree or two along its parallels, and if it covers over half of the globe, split it into narrower boxes.
-- The stereographic's edge is a circle of radius 229,183, and takes 65,536 vertices at the default tolerance. Clip it if your renderer can't draw that far out.
+- The stereographic's edge is a circle of radius 229,183, and takes 65,536 vertices at the default tolerance. Clip it if your renderer can't draw that far out. An area has a map's whole edge once at most, even if its rings run to the far point and back the same way.
 
 **A ring that crosses itself** has sides that alternate at each crossing, and there's a limit on telling which is smaller. It's always right if all the ring's positions are within 89.999° of their center of mass, as they are if the ring fits in a circle of radius 44°. It's also right if its loops add up to less than half of the globe, each counted as often as the ring goes around it. Any other such ring may have its larger side filled, so split it where it crosses itself.
 
@@ -131,7 +131,7 @@ All the trigonometry is, mostly on generated input that leans toward the poles, 
 - That an edge from pole to pole follows its meridian, against positions along it and against the same line with a position on the equator.
 - That a line is drawn just as its edges are one by one, and that each cut is on the boundary that it names.
 - Which points an area fills, against a slow model that counts places all over the globe, and which side a ring encloses in a tie. That the world's box with holes fills the same places as the outside of those holes.
-- That an area's borders are the pieces of its lines, that its outline follows the map's edge, and that a ring which doesn't cross itself gets no bridge along that edge.
+- That an area's borders are the pieces of its lines, that its outline follows the map's edge, and that a ring which doesn't cross itself gets no bridge along that edge. That rings which leave the map and come back the same way share one copy of the edge.
 - Distortion, against the stretch of a tiny projected cross.
 - A ranking's errors, that maps which distort alike tie, that a full tie keeps your order, that adding or removing a candidate doesn't reorder the others, and the fitted centers and parallels.
 - A ranking with a favorite, against a slow model that picks one winner at a time, with margins at and beside the differences between errors. That naming a favorite or widening its margin never moves it down, and that its maps and the rest each keep exactly the order that they had.

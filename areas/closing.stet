@@ -10,6 +10,11 @@ import ./area { AreaVertex, times_in }
 import ./enclosure { Arc, enclosed_area }
 import ./outline { Outline, lap }
 
+// A ring that leaves out less than this much of the edge, in marks, counts as enclosing all of it.
+// That's far more than rounding can put between the way off the map and the same way back, and
+// about one step of the stereographic's edge at the default tolerance.
+const sliver = 1e-4
+
 // If `needs_outline` is true, the rings fill the wrong side until the map's whole edge is added.
 pub data Closed { rings: List<List<AreaVertex>>, needs_outline: Bool }
 
@@ -51,9 +56,14 @@ pub fn close_ring(
   }
 
   ends.sort_by(end => end.mark)
-  start = widest_gap(ends, encloses_mark_zero(outline.formula, ring, ends))
+  is_zero_enclosed = encloses_mark_zero(outline.formula, ring, ends)
+
+  // A ring that encloses the whole edge is closed around its other side, so that all such rings can
+  // share one outline.
+  needs_outline = length_left_out(ends, is_zero_enclosed) < sliver
+  start = widest_gap(ends, is_zero_enclosed != needs_outline)
   next_lap = ends[..start].map(end => End { ..end, mark: end.mark + lap })
-  Closed { rings: join(outline, pieces, pair_up(ends[start..] + next_lap)), needs_outline: false }
+  Closed { rings: join(outline, pieces, pair_up(ends[start..] + next_lap)), needs_outline }
 }
 
 // Testing that one place would fail for a ring that passes through it, as the box around the world
@@ -106,6 +116,14 @@ fn hidden_area(formula: Formula, arc: Arc) -> F64 {
 // only the south side is far enough from the apex, and across its rays, to add anything.
 fn area_to_mark(formula: Formula, mark: F64) -> F64 {
   if formula.has_seam() { min(mark, 1.0) } else { mark / lap }
+}
+
+// Adds up the stretches that aren't enclosed, in marks.
+fn length_left_out(ends: [End], is_zero_enclosed: Bool) -> F64 {
+  var length = 0.0
+  for index in Int(is_zero_enclosed)..ends.size by 2 { length += gap_before(ends, index) }
+
+  length
 }
 
 // Returns the end that comes after the widest stretch that isn't enclosed. A very narrow one may

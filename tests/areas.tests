@@ -103,6 +103,19 @@ test "contours that are closed through the far point don't each carry the map's 
     == [true, count == 101, false]
 }
 
+test "a ring that leaves out less than a 40,000th of the map's edge shares the area's outline" {
+  (width, expected) = each(
+    (0.0089, "singularity 0.1 0.2 0.3 0.4 singularity | edge"),
+    (0.0091, "singularity 0.1 0.2 0.3 0.4 singularity edge"),
+  )
+
+  map = map_at(:stereographic, 0.0, 90.0)
+  coast = ring_of([10.0, 130.0, -110.0, 10.0 - width].map(longitude => (longitude, -60.0)))
+  area = map.project_area([[Position(0.0, -90.0)] + coast], 100.0)
+  expect sketch(area) == expected
+  expect fills(map, area, [(50.0, -85.0), (50.0, 0.0)]) == [true, false]
+}
+
 test "a hidden ring gives no rings, and its outside is the whole disk" {
   map = map_at(:orthographic, 0.0, 90.0)
   area = map.project_area([ring_of(polar_square)])
