@@ -1,7 +1,9 @@
 // Which edge of the map gets a position that's exactly on the seam.
 
 import projections { Kind, Position, Projection }
+import random
 import ./filling { fills, ring_of, sketch }
+import ./globe { any_position, between }
 
 test "longitude 360 is on the east edge of a map that's centered on 180, and 0 is on the west" {
   map = Projection(:mercator, Position(180.0, 0.0))
@@ -36,4 +38,66 @@ test "longitudes are still compared after wrapping" {
 
   map = Projection(each(Kind.all), Position(180.0, 0.0))
   expect map.project_line(ring_of([(0.0, -90.0), (360.0, 90.0)])) succeeds
+}
+
+// The center's longitude may be up to two turns out of range. It's a whole number of eighths, so
+// that adding 180 is exact.
+fn any_seamed_map(edit rng: random.Rng, kind: Kind) -> (Projection, F64) {
+  middle = if rng.below(2) == 0 {
+    90.0 * F64(rng.below(21) - 10)
+  } else {
+    F64(rng.below(14_401) - 7200) / 8.0
+  }
+
+  (Projection(kind, Position(middle, between(edit rng, -80.0, 80.0))), middle)
+}
+
+test "a position on the seam is on the side of the center that it was given on" (seed: u32) {
+  var rng = random.new(seed)
+  (map, middle) = any_seamed_map(edit rng, each(Kind.mercator, Kind.conic))
+  (side, latitude) = (each(1.0, -1.0), between(edit rng, -89.0, 89.0))
+  position = Position(middle + side * (180.0 + 360.0 * F64(rng.below(3))), latitude)
+  point = map.project(position)
+  expect point.x * side > 0.0
+
+  // It stays on that edge if it's inverted and drawn again, or its conic is made again.
+  expect map.project(map.invert(point)).x * side > 0.0
+  if map.parallels is some((first, second)) {
+    expect Projection.conic(map.center, first, second).project(position) == point
+  }
+}
+
+test "a cell whose side is on the seam is drawn whole, on its own half of the map" (seed: u32) {
+  var rng = random.new(seed)
+  (map, middle) = any_seamed_map(edit rng, each(Kind.mercator, Kind.conic))
+  side = each(1.0, -1.0)
+  (inner, seam) = (middle + side * between(edit rng, 1.0, 179.0), middle + side * 180.0)
+  (south, north) = ([-90.0, -40.0][rng.below(2)], [90.0, 70.0][rng.below(2)])
+  cell = ring_of([(inner, south), (seam, south), (seam, north), (inner, north)])
+
+  for piece in map.project_line(cell + [cell[0]]).pieces {
+    expect piece.all(vertex => vertex.point.x * side > 0.0 and vertex.source != :cut(:seam))
+  }
+
+  area = map.project_area([cell])
+  expect area.rings.size == 1
+  expect area.rings[0].all(vertex => vertex.point.x * side > 0.0 and vertex.source != :cut(:seam))
+  expect fills(map, area, [((inner + seam) / 2.0, 0.0), (seam + side, 0.0)]) == [true, false]
+}
+
+test "off the seam, only the wrapped longitudes count" (seed: u32) {
+  var rng = random.new(seed)
+  (map, middle) = any_seamed_map(edit rng, each(Kind.all))
+  wrapped_map = Projection(map.kind, Position(map.center.longitude, map.center.latitude))
+  for _ in 0..20 {
+    // These lean toward the seam, and come as near to it as a longitude can.
+    offset = any_position(edit rng).longitude
+    position =
+      Position(middle + offset + 360.0 * F64(rng.below(5) - 2), between(edit rng, -89.0, 89.0))
+    is_on_seam = (position.longitude - map.center.longitude).abs() == 180.0
+    if is_on_seam and map.kind is :mercator | :conic { continue }
+
+    point = map.project(position) catch _ { continue }
+    expect point == wrapped_map.project(Position(position.longitude, position.latitude))
+  }
 }
