@@ -24,7 +24,9 @@
 - Mercator and the conic keep north up. The center sets the middle meridian, the origin and, unless a conic is given parallels, the latitude where the scale is true.
 - A pole is a singularity of the conic, which stretches it into an arc. So neither Mercator nor the conic can be centered on one.
 - The horizon itself is visible, and a place within 1e-14 radii of it counts as being on it. Its area scale is 0, so a place on it makes a rating's overall and area errors infinite.
-- A position that's exactly on the seam is drawn on the east edge if its longitude minus the center's is 180, and on the west edge if that's -180. A line that reaches it from the other side is cut there, which can leave a piece of one vertex.
+- A position is exactly on the seam if its wrapped longitude minus the center's comes to 180 or -180 in floating point. So 256.1 just misses the seam of a map at 76.1. A line that reaches a position on the seam from the other edge is cut there, which can leave a piece of one vertex.
+- `==` compares positions as they read back, so (360, 10) equals (0, 10), though a map may draw them on opposite edges.
+- A position that `invert` gives counts as given just as it reads, except that one on the seam keeps to the edge that it came from. A fitted Mercator's or conic's center counts as given as it reads too.
 - An edge is the shorter arc of a great circle, and not a rhumb line or a parallel.
 - An edge whose ends have the same longitude follows that meridian, even from pole to pole, and is bent and cut like any other. Longitudes are compared after wrapping, so 390 is the same as 30, but -180 isn't the same as 180.
 - Any other edge whose ends are within 0.000001° of opposite is refused, and its whole line with it. One whose ends are only nearly opposite is drawn, within the rounding limit that README.md states.

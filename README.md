@@ -66,7 +66,7 @@ There are two demos. `stet build demo/main.stet -o tmp/flight` builds one that c
 | `rank(places, goal, favorite)` | Rates one fitted map of each kind, best first | `NoPlaces` |
 | `rank_among(maps, places, goal, favorite)` | The same for your own maps | |
 
-**Coordinates.** The center is at (0, 0), where x grows to the east and y to the north. The unit is the sphere's radius, so multiply by 6,371 for kilometers. Mercator and the conic keep the poles as their axis, and their seam is the meridian opposite the center.
+**Coordinates.** The center is at (0, 0), where x grows to the east and y to the north. The unit is the sphere's radius, so multiply by 6,371 for kilometers. Mercator and the conic keep the poles as their axis, and their seam is the meridian opposite the center. A position that's exactly on it is drawn on the east edge if its longitude is greater than the center's, as you gave them both, and otherwise on the west. So on a map at 180, data from 0 to 360 runs from edge to edge, in lines and areas too. Longitudes still read back wrapped, so pass on the `Position` itself to keep its edge.
 
 **A conic's parallels.** Read them with `if map.parallels is some((first, second))`. They're the two that you gave, in your order, or the center's latitude twice if you gave none. A fitted conic has the southern one first. `Projection.conic(map.center, first, second)` makes the same map again.
 
@@ -127,6 +127,7 @@ These hold for every call that returns. **None of the geometry is proved.** The 
 All the trigonometry is, mostly on generated input that leans toward the poles, the seam and the horizon.
 - The coordinates, against Snyder's worked examples, and the round trip's tolerance.
 - Which places are hidden or singular, against plain spherical geometry, and both sides of the horizon and of each map's edge.
+- Which edge gets a position on the seam, alone and in lines and areas, and that nothing off the seam depends on how a longitude was given.
 - Bending and breaking, against a slow model that projects a line point by point. Edges along the horizon or the seam are compared with the rim of the disk or the straight meridian instead. Fine tolerances and very narrow conics are checked at positions along an edge. That bending always finishes isn't proved either.
 - That an edge from pole to pole follows its meridian, against positions along it and against the same line with a position on the equator.
 - That a line is drawn just as its edges are one by one, and that each cut is on the boundary that it names.

@@ -59,10 +59,10 @@ pub fn Projection.fitted(kind: Kind, places: [Position]) -> Projection fails NoP
 // Averaging vectors, unlike longitudes, also works across the date line.
 fn center_of_mass(places: [Position]) -> Position {
   var sum = Vector { x: 0.0, y: 0.0, z: 0.0 }
-  for place in places { sum = sum.plus(to_vector(place, 0.0)) }
+  for place in places { sum = sum.plus(to_vector(place)) }
 
   // Places that balance each other have no middle, and only rounding would choose one.
-  if sum.length() < 1e-12 * F64(places.size) { places[0] } else { from_vector(sum, 0.0) }
+  if sum.length() < 1e-12 * F64(places.size) { places[0] } else { from_vector(sum) }
 }
 
 // Mercator and the conic distort by latitude alone. So for a ring of places around a pole, they

@@ -159,7 +159,7 @@ pub fn Projection.project(self, position: Position) -> Point fails Obstacle {
 pub fn Projection.invert(self, point: Point) -> Position fails InverseError {
   claim if not (point.x.is_finite() and point.y.is_finite()) { fails :off_map }
 
-  from_vector(@formula.inverse(point), @center.longitude)
+  from_vector(@formula.inverse(point), @center)
 }
 
 // Returns how much the map stretches the neighborhood of a position.
@@ -265,9 +265,7 @@ fn Projection.waypoint(self, from: Position, to: Position) -> Vector? {
   @place_of(on_equator(from))
 }
 
-fn Projection.place_of(self, position: Position) -> Vector {
-  to_vector(position, @center.longitude)
-}
+fn Projection.place_of(self, position: Position) -> Vector { to_vector(position, @center) }
 
 spec fn kind_of(formula: Formula) -> Kind {
   match formula {

@@ -21,8 +21,8 @@ test "the angle between places is accurate, however near or far they are" {
 }
 
 test "a vector gives its position back" (position: Position, center: Position) {
-  vector = to_vector(position, center.longitude)
-  expect from_vector(vector, center.longitude).degrees_to(position) < 1e-12
+  vector = to_vector(position, center)
+  expect from_vector(vector, center).degrees_to(position) < 1e-12
 }
 
 test "any finite longitude is wrapped by whole turns" (longitude: F64, turns: i16) {

@@ -274,7 +274,7 @@ fn any_map(edit rng: random.Rng, kind: Kind) -> Projection {
 }
 
 fn on_grid(edit rng: random.Rng) -> Position {
-  Position(45.0 * F64(rng.below(9) - 4), 45.0 * F64(rng.below(5) - 2))
+  Position(45.0 * F64(rng.below(17) - 8), 45.0 * F64(rng.below(5) - 2))
 }
 
 // It starts anywhere and runs either way, and may have repeats and other positions on its sides.

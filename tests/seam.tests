@@ -101,3 +101,10 @@ test "off the seam, only the wrapped longitudes count" (seed: u32) {
     expect point == wrapped_map.project(Position(position.longitude, position.latitude))
   }
 }
+
+test "an inverted position that's off the seam counts as given just as it reads" {
+  map = Projection(:mercator, Position(180.0, 0.0))
+  center = map.invert(map.project(Position(270.0, 0.0)))
+  expect center.longitude == -90.0
+  expect Projection(:mercator, center).project(Position(90.0, 10.0)).x > 0.0
+}
