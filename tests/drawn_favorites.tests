@@ -6,7 +6,7 @@ import ./globe { any_position, any_projection, between, travel }
 
 // The places are often close together, so that most maps show them all. The candidates often share
 // a latitude, so that many tie, and one may be there twice.
-fn any_contest(edit rng: random.Rng) -> (List<Projection>, List<Position>) {
+pub fn any_contest(edit rng: random.Rng) -> (List<Projection>, List<Position>) {
   middle = any_position(edit rng)
   is_local = rng.below(2) == 0
   places = List.filled_by(rng.below(5), _ => {
@@ -24,7 +24,7 @@ fn any_contest(edit rng: random.Rng) -> (List<Projection>, List<Position>) {
 }
 
 // It's often the difference between two of the errors, or just to one side of that.
-fn any_margin(edit rng: random.Rng, ratings: [Rating], goal: Goal) -> F64 {
+pub fn any_margin(edit rng: random.Rng, ratings: [Rating], goal: Goal) -> F64 {
   errors = ratings.filter_map(rating => error_of(rating, goal)).filter(error => error.is_finite())
   if errors.is_empty() or rng.below(4) == 0 {
     return [0.0, 5e-324, 0.01, 1.0, 180.0, 1e20, F64.max_value()][rng.below(7)]

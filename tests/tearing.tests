@@ -1,6 +1,8 @@
 // Maps that draw neighboring places at their opposite edges.
 
-import projections { Favorite, Position, Projection, Rating, rank_among }
+import projections { Favorite, Goal, Kind, Position, Projection, Rating, rank_among }
+import random
+import ./drawn_favorites { any_contest, any_margin }
 import ./filling { ring_of }
 
 fn fiji() -> List<Position> {
@@ -26,4 +28,38 @@ test "a map that tears the places still ranks above one that omits some" {
   ]
   ranked = rank_among(candidates, fiji())
   expect names(ranked) == ["conic 0", "orthographic 88"] and ranked[1].omitted.size == 3
+}
+
+// The ticket's rule, by sorting. It takes the half of the map from where a place is drawn, and
+// rounds by printing.
+fn slowly_tears(map: Projection, places: [Position]) -> Bool {
+  if map.kind is :stereographic | :orthographic { return false }
+
+  longitudes = places.filter_map(place => {
+    point = map.project(place) catch _ { return none }
+    apart = (place.longitude - map.center.longitude).abs()
+    min(apart, 360.0 - apart).copysign(point.x)
+  })
+
+  in_order = longitudes.sorted()
+  for i in 1..in_order.size {
+    gap = (in_order[i] - in_order[i - 1]).to_fixed(9).to_float() else panic("it's a number")
+    if gap > 180.0 { return true }
+  }
+
+  false
+}
+
+test "of maps that omit as many places, none that tears them ranks above one that doesn't" (
+  seed: u32,
+  goal: Goal,
+  kind: Kind,
+) {
+  var rng = random.new(seed)
+  (candidates, places) = any_contest(edit rng)
+  margin = any_margin(edit rng, rank_among(candidates, places), goal)
+  ranked = rank_among(candidates, places, goal, each(none, some(Favorite(kind, margin))))
+  expect ranked
+    .map(rating => (rating.omitted.size, slowly_tears(rating.projection, places)))
+    .is_sorted()
 }
