@@ -61,7 +61,7 @@ There are two demos. `stet build demo/main.stet -o tmp/flight` builds one that c
 | `map.distortion(position)` | Returns the largest and smallest scale, the area scale, and the most that an angle changes | As `project` does |
 | `map.project_line(positions, tolerance)` | Returns the `pieces` to draw, and the positions that were `omitted`, with reasons | `:opposite_ends`, `:bad_tolerance` |
 | `map.project_area(rings, tolerance, side)` | Returns the closed `rings` to fill, and the positions that were `omitted`, with reasons | The same, and `:opposite_ends` has the ring and the index |
-| `map.rate(places)` | Returns the places that it omits, and its typical errors at the rest | |
+| `map.rate(places)` | Returns the places that it omits, whether it `tears` the rest, and its typical errors at them | |
 | `Favorite(kind, margin)` | Names a kind of map for a ranking to prefer | `BadMargin` |
 | `rank(places, goal, favorite)` | Rates one fitted map of each kind, best first | `NoPlaces` |
 | `rank_among(maps, places, goal, favorite)` | The same for your own maps | |
@@ -86,10 +86,12 @@ There are two demos. `stet build demo/main.stet -o tmp/flight` builds one that c
 
 **A ring that crosses itself** has sides that alternate at each crossing, and there's a limit on telling which is smaller. It's always right if all the ring's positions are within 89.999° of their center of mass, as they are if the ring fits in a circle of radius 44°. It's also right if its loops add up to less than half of the globe, each counted as often as the ring goes around it. Any other such ring may have its larger side filled, so split it where it crosses itself.
 
-**Ranking.** The map that omits the fewest places comes first, and then the least distorted. The goal is `:overall` (the default), `:area` or `:angle`. Each map is rated on the places that it shows, so two that omit as many may be compared on different places. Adding or removing a candidate never changes the order of the others.
+**Ranking.** The map that omits the fewest places comes first, then one that doesn't tear them, and then the least distorted. The goal is `:overall` (the default), `:area` or `:angle`. Each map is rated on the places that it shows, so two that omit as many may be compared on different places. Adding or removing a candidate never changes the order of the others.
+
+Mercator or the conic **tears** your places if, from its west edge to its east, there's a gap of over 180° of longitude between one place that it shows and the next. That's how a map at 0 draws Fiji at its opposite edges. The gap is taken to nine decimal places, and the other kinds never tear.
 
 **A favorite** is optional. A map of its kind goes ahead of any other kind's whose error for your goal is no more than the margin below its own, so it comes first if it's that close to the winner. The margin is in the units of that error, which are degrees for `:angle`, and must be finite and at least 0. The difference is taken to nine decimal places, so with a margin of 0, your favorite wins a tie.
-- It never passes a map that omits fewer places, and gains nothing if it shows none of them.
+- It never passes a map that omits fewer places, and gains nothing if it shows none of them. If it tears them, it never passes one that omits as many and doesn't.
 - If it's too far behind the winner, it still passes the other maps that it's close to.
 - Ratings don't change. Your kind's maps keep their order among themselves, and so do the rest.
 
@@ -118,8 +120,9 @@ These hold for every call that returns. **None of the geometry is proved.** The 
 - `rank_among` has each candidate once. `rank` has the fitted map of each kind, and fails only if you give it no places. Which center and parallels a fitted map gets is only tested, and so is that its southern parallel is first.
 - Each rating is the one that `rate` gives for all of your places, with or without a favorite.
 - No map ranks above one that omits fewer places, not even your favorite.
-- Of two maps that omit as many, the one with the lower error for your goal comes first, and in a tie, the one with the lower overall error. The only exception is that a map of your favorite kind may pass one of another kind.
-- Your favorite is ahead of another kind's map that omits as many if its error is no more than the margin above that map's, and behind it otherwise. This is only tested where an error or the margin is over 1,000, or your favorite is worse by the margin, give or take a billionth.
+- Of maps that omit as many, none that tears your places ranks above one that doesn't, not even your favorite.
+- Of two maps that omit as many and tear alike, the one with the lower error for your goal comes first, and in a tie, the one with the lower overall error. The only exception is that a map of your favorite kind may pass one of another kind.
+- Your favorite is ahead of another kind's map that omits as many and tears alike if its error is no more than the margin above that map's, and behind it otherwise. This is only tested where an error or the margin is over 1,000, or your favorite is worse by the margin, give or take a billionth.
 - The proofs of the last two rules assume that both maps have errors, and that none is NaN. That no error is NaN is only tested, and so is the order of maps that show none of your places.
 - A margin is refused exactly when it's negative or isn't finite. A favorite has the kind and the margin that you gave it.
 
@@ -135,6 +138,7 @@ All the trigonometry is, mostly on generated input that leans toward the poles, 
 - That an area's borders are the pieces of its lines, that its outline follows the map's edge, and that a ring which doesn't cross itself gets no bridge along that edge. That rings which leave the map and come back the same way share one copy of the edge.
 - Distortion, against the stretch of a tiny projected cross.
 - A ranking's errors, that maps which distort alike tie, that a full tie keeps your order, that adding or removing a candidate doesn't reorder the others, and the fitted centers and parallels.
+- Which maps tear your places, against a slow model that sorts them from west to east.
 - A ranking with a favorite, against a slow model that picks one winner at a time, with margins at and beside the differences between errors. That naming a favorite or widening its margin never moves it down, and that its maps and the rest each keep exactly the order that they had.
 - The tolerances and limits that this page and NOTES.md state, and the example's output. Scripts run a million vertices, edges and places, but don't judge their times.
 

@@ -22,6 +22,7 @@ pub fn rank(places: [Position], goal: Goal = :overall, favorite: Favorite? = non
     every i in 1..result.size { result[i - 1].omitted.size <= result[i].omitted.size }
   }
 
+  claim if succeeds { is_untorn_first(result) }
   claim if succeeds { is_least_distorted_first(result, goal, favorite) }
   claim if succeeds and favorite is some(usual) { keeps_to_margin(result, goal, usual) }
 

@@ -17,7 +17,7 @@ import ./formulas/distortion as distortions
 import ./formulas/formula as formulas { Formula }
 import ./formulas/mercator { Mercator }
 import ./geometry/point as points
-import ./geometry/position as positions { from_vector, on_equator, to_vector }
+import ./geometry/position as positions { degrees_east, from_vector, on_equator, to_vector }
 import ./geometry/vector { Vector }
 import ./lines/clip
 import ./lines/edge { are_opposite, draw_edge }

@@ -17,8 +17,15 @@ pub data Errors {
   angle_degrees: F64,
 }
 
-// `errors` is none if the projection shows none of the places.
-pub data Rating { projection: Projection, omitted: List<Omission>, errors: Errors? }
+pub data Rating {
+  projection: Projection,
+  omitted: List<Omission>,
+  // Whether the seam parts the places that are shown. It does if, from the map's west edge to its
+  // east, there's a gap of over 180 degrees of longitude between one place and the next.
+  tears: Bool,
+  // This is none if the projection shows none of the places.
+  errors: Errors?,
+}
 
 // Measures how well a projection shows some places.
 pub fn Projection.rate(self, places: [Position]) -> Rating {
@@ -26,6 +33,7 @@ pub fn Projection.rate(self, places: [Position]) -> Rating {
   claim (result.errors is none) == (result.omitted.size == places.size)
 
   var omitted = List<Omission>(), lengths = 0.0, areas = 0.0, angles = 0.0
+  var gap = MiddleGap {}
   for index, place in places {
     stretch = @distortion(place) catch obstacle {
       omitted.push(Omission { index, obstacle })
@@ -35,9 +43,13 @@ pub fn Projection.rate(self, places: [Position]) -> Rating {
     lengths += (stretch.max_scale.ln().powi(2) + stretch.min_scale.ln().powi(2)) / 2.0
     areas += stretch.area_scale.ln().powi(2)
     angles += stretch.angle_degrees.powi(2)
+    gap.narrow_to(degrees_east(place, @center))
   }
 
-  if omitted.size == places.size { return Rating { projection: self, omitted, errors: none } }
+  tears = @formula.has_seam() and gap.is_a_tear()
+  if omitted.size == places.size {
+    return Rating { projection: self, omitted, tears, errors: none }
+  }
 
   shown = F64(places.size - omitted.size)
   errors = Errors {
@@ -46,7 +58,24 @@ pub fn Projection.rate(self, places: [Position]) -> Rating {
     angle_degrees: typical_error(angles, shown),
   }
 
-  Rating { projection: self, omitted, errors }
+  Rating { projection: self, omitted, tears, errors }
+}
+
+// The nearest places on each side of the middle meridian, in degrees east of it. No other gap can
+// be wider than half of the map.
+data MiddleGap { west: F64? = none, east: F64? = none }
+
+fn MiddleGap.narrow_to(edit self, degrees: F64) {
+  if degrees < 0.0 {
+    @west = max(@west else degrees, degrees)
+  } else {
+    @east = min(@east else degrees, degrees)
+  }
+}
+
+fn MiddleGap.is_a_tear(self) -> Bool {
+  (some(west), some(east)) = (@west, @east) else return false
+  (east - west).round_to(9) > 180.0
 }
 
 // The last digits are dropped so that maps which distort alike tie. Otherwise a perfect map whose
@@ -92,8 +121,9 @@ fn Favorite.head_start(self) -> F64 {
 }
 
 // Rates your own projections, and returns the best first. One that omits fewer places always comes
-// first. Ties go by the goal's error, then the overall error, and then the order that you gave. Of
-// those that omit as many, a map of your favorite kind passes any that it's within the margin of.
+// first, and then one that doesn't tear them. Ties go by the goal's error, then the overall error,
+// and then the order that you gave. Of those that omit as many and tear alike, a map of your
+// favorite kind passes any that it's within the margin of.
 pub fn rank_among(
   candidates: [Projection],
   places: [Position],
@@ -104,6 +134,7 @@ pub fn rank_among(
 
   // No projection wins by leaving places out.
   claim every i in 1..result.size { result[i - 1].omitted.size <= result[i].omitted.size }
+  claim is_untorn_first(result)
   claim is_least_distorted_first(result, goal, favorite)
   claim if favorite is some(usual) { keeps_to_margin(result, goal, usual) }
 
@@ -123,7 +154,7 @@ pub fn rank_among(
     scores_follow_the_rules(by_error[later], by_error[earlier], goal, favorite)
   }
 
-  by_error.sorted_by(rating => rating.omitted.size)
+  by_error.sorted_by(rating => (rating.omitted.size, rating.tears))
 }
 
 // The lower is the better. It doesn't depend on the winner, or removing that map could reorder the
@@ -148,12 +179,28 @@ fn Rating.error_in(self, goal: Goal) -> F64 {
 
 // The claims about rankings are written in terms of these definitions.
 
-// Of any two that omit as many places, the later isn't the less distorted, unless only the earlier
-// is of the favorite kind.
-spec fn is_least_distorted_first(ratings: [Rating], goal: Goal, favorite: Favorite?) -> Bool {
+// Of any two that omit as many places, the earlier only tears them if the later does too.
+spec fn is_untorn_first(ratings: [Rating]) -> Bool {
   every later in 0..ratings.size {
     every earlier in 0..later {
       ratings[earlier].omitted.size != ratings[later].omitted.size
+        or not ratings[earlier].tears
+        or ratings[later].tears
+    }
+  }
+}
+
+// They omit as many places, and both tear them or neither does.
+spec fn are_peers(rating: Rating, other: Rating) -> Bool {
+  rating.omitted.size == other.omitted.size and rating.tears == other.tears
+}
+
+// Of any two peers, the later isn't the less distorted, unless only the earlier is of the favorite
+// kind.
+spec fn is_least_distorted_first(ratings: [Rating], goal: Goal, favorite: Favorite?) -> Bool {
+  every later in 0..ratings.size {
+    every earlier in 0..later {
+      not are_peers(ratings[earlier], ratings[later])
         or is_favored_over(ratings[earlier], ratings[later], favorite)
         or not is_less_distorted(ratings[later], ratings[earlier], goal)
     }
@@ -175,11 +222,11 @@ spec fn is_less_distorted(rating: Rating, other: Rating, goal: Goal) -> Bool {
   my_error < their_error or (my_error == their_error and mine.overall < theirs.overall)
 }
 
-// Of any two that omit as many places, the later has no right to be ahead by the margin.
+// Of any two peers, the later has no right to be ahead by the margin.
 spec fn keeps_to_margin(ratings: [Rating], goal: Goal, favorite: Favorite) -> Bool {
   every later in 0..ratings.size {
     every earlier in 0..later {
-      ratings[earlier].omitted.size != ratings[later].omitted.size
+      not are_peers(ratings[earlier], ratings[later])
         or not wins_by_margin(ratings[later], ratings[earlier], goal, favorite)
     }
   }

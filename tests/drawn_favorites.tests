@@ -58,6 +58,7 @@ fn slow_ranking(plain: [Rating], goal: Goal, favorite: Favorite) -> List<Rating>
       (some(error), some(best)) = (error_of(rating, goal), error_of(winner, goal)) else return false
       rating.projection.kind == favorite.kind
         and rating.omitted.size == winner.omitted.size
+        and rating.tears == winner.tears
         and difference(error, best) <= favorite.margin
     })
 
@@ -73,7 +74,8 @@ fn described(ratings: [Rating]) -> List<Text> {
     map = rating.projection
     parallels = map.parallels.map(pair => "{pair}") else ""
     errors = rating.errors.map(each_error => "{each_error}") else ""
-    "{map.kind} {map.center.longitude} {map.center.latitude} {parallels} {rating.omitted} {errors}"
+    name = "{map.kind} {map.center.longitude} {map.center.latitude} {parallels}"
+    "{name} {rating.omitted} {rating.tears} {errors}"
   })
 }
 

@@ -145,7 +145,7 @@ test "a map never passes an earlier candidate by rounding alone" (seed: u32, goa
   for i in 1..ranked.size {
     (ahead, behind) = (ranked[i - 1], ranked[i])
     if ahead.projection.center.longitude < behind.projection.center.longitude { continue }
-    if ahead.omitted.size < behind.omitted.size { continue }
+    if (ahead.omitted.size, ahead.tears) < (behind.omitted.size, behind.tears) { continue }
 
     (some(better), some(worse)) = (ahead.errors, behind.errors) else panic("they tie")
     expect better.overall < worse.overall - 1e-10
@@ -154,7 +154,7 @@ test "a map never passes an earlier candidate by rounding alone" (seed: u32, goa
   }
 }
 
-test "of two that show as many places, the less distorted comes first" (seed: u32, goal: Goal) {
+test "of two that omit and tear alike, the less distorted comes first" (seed: u32, goal: Goal) {
   var rng = random.new(seed), places = List<Position>(), candidates = List<Projection>()
   for _ in 0..4 { places.push(any_position(edit rng)) }
   for kind in Kind.all {
@@ -163,8 +163,9 @@ test "of two that show as many places, the less distorted comes first" (seed: u3
 
   ranked = rank_among(candidates, places, goal)
   for i in 1..ranked.size {
-    if ranked[i - 1].omitted.size < ranked[i].omitted.size { continue }
-    (some(better), some(worse)) = (ranked[i - 1].errors, ranked[i].errors) else continue
+    (ahead, behind) = (ranked[i - 1], ranked[i])
+    if (ahead.omitted.size, ahead.tears) < (behind.omitted.size, behind.tears) { continue }
+    (some(better), some(worse)) = (ahead.errors, behind.errors) else continue
     expect match goal {
       :overall => better.overall <= worse.overall
       :area => better.area <= worse.area

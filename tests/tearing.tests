@@ -18,6 +18,7 @@ test "a map that tears Fiji ranks below those that don't, even as the favorite" 
   candidates = [Projection(:stereographic, near), Projection(:conic, far), Projection(:conic, near)]
   ranked = rank_among(candidates, fiji(), favorite: each(none, some(Favorite(:conic, 1.0))))
   expect names(ranked) == ["conic 180", "stereographic 180", "conic 0"]
+  expect ranked.map(rating => rating.tears) == [false, false, true]
   expect ranked[0].errors?.overall == 0.000190579 and ranked[2].errors?.overall == 0.000190579
 }
 
@@ -28,6 +29,33 @@ test "a map that tears the places still ranks above one that omits some" {
   ]
   ranked = rank_among(candidates, fiji())
   expect names(ranked) == ["conic 0", "orthographic 88"] and ranked[1].omitted.size == 3
+}
+
+fn tears(kind: Kind, coordinates: [(F64, F64)], middle: F64 = 0.0) -> Bool {
+  Projection(kind, Position(middle, 0.0)).rate(ring_of(coordinates)).tears
+}
+
+test "a map tears its places at a gap of over 180 degrees between those that it shows" {
+  kind = each(Kind.all)
+  has_seam = kind is :mercator | :conic
+  expect tears(kind, [(170.0, 0.0), (-180.0, 0.0)]) == has_seam
+  expect tears(kind, [(-91.0, 0.0), (90.0, 0.0)]) == has_seam
+  expect tears(kind, [(-170.0, 0.0), (0.0, 90.0), (170.0, 0.0)]) == has_seam
+  expect not tears(kind, [(170.0, 0.0), (180.0, 0.0)])
+  expect not tears(kind, [(-90.0, 0.0), (90.0, 0.0)])
+  expect not tears(kind, [(-120.0, 0.0), (0.0, 0.0), (120.0, 0.0)])
+  expect not tears(kind, []) and not tears(kind, [(-170.0, 90.0), (170.0, 90.0)])
+}
+
+test "a gap is taken to nine decimal places" {
+  expect not tears(:mercator, [(-90.0, 0.0), (90.0000000004, 0.0)])
+  expect tears(:mercator, [(-90.0, 0.0), (90.0000000006, 0.0)])
+}
+
+test "a place on the seam counts on the edge where it's drawn" {
+  expect not tears(:mercator, [(350.0, 0.0), (360.0, 0.0)], 180.0)
+  expect tears(:mercator, [(350.0, 0.0), (0.0, 0.0)], 180.0)
+  expect tears(:mercator, [(0.0, 0.0), (360.0, 0.0)], 180.0)
 }
 
 // The ticket's rule, by sorting. It takes the half of the map from where a place is drawn, and
@@ -48,6 +76,12 @@ fn slowly_tears(map: Projection, places: [Position]) -> Bool {
   }
 
   false
+}
+
+test "a rating says that its map tears exactly when the slow model does" (seed: u32) {
+  var rng = random.new(seed)
+  (candidates, places) = any_contest(edit rng)
+  for map in candidates { expect map.rate(places).tears == slowly_tears(map, places) }
 }
 
 test "of maps that omit as many places, none that tears them ranks above one that doesn't" (
