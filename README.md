@@ -117,6 +117,7 @@ These hold for every call that returns. **None of the geometry is proved.** The 
 
 **Rankings**
 - A rating lists exactly the places that its map can't show. It has errors unless the map shows none.
+- A rating says that its map tears exactly when it's Mercator or the conic, and has a gap of over 180° between one place that it shows and the next. How far east of the center each place is, and so which edge gets one on the seam, is only tested.
 - `rank_among` has each candidate once. `rank` has the fitted map of each kind, and fails only if you give it no places. Which center and parallels a fitted map gets is only tested, and so is that its southern parallel is first.
 - Each rating is the one that `rate` gives for all of your places, with or without a favorite.
 - No map ranks above one that omits fewer places, not even your favorite.

@@ -31,10 +31,33 @@ pub data Rating {
 pub fn Projection.rate(self, places: [Position]) -> Rating {
   claim identical(result.projection, self) and result.omitted == @omissions(places)
   claim (result.errors is none) == (result.omitted.size == places.size)
+  claim result.tears == (@kind is :mercator | :conic and @has_wide_gap(places))
 
   var omitted = List<Omission>(), lengths = 0.0, areas = 0.0, angles = 0.0
   var gap = MiddleGap {}
   for index, place in places {
+    invariant every other in places[..index] {
+      if @obstacle(other) is none {
+        if degrees_east(other, @center) < 0.0 {
+          gap.west is some(west) and degrees_east(other, @center) <= west
+        } else {
+          gap.east is some(east) and east <= degrees_east(other, @center)
+        }
+      }
+    }
+
+    invariant if gap.west is some(west) {
+      west < 0.0 and any other in places[..index] {
+        @obstacle(other) is none and degrees_east(other, @center) == west
+      }
+    }
+
+    invariant if gap.east is some(east) {
+      east >= 0.0 and any other in places[..index] {
+        @obstacle(other) is none and degrees_east(other, @center) == east
+      }
+    }
+
     stretch = @distortion(place) catch obstacle {
       omitted.push(Omission { index, obstacle })
       continue
@@ -44,6 +67,17 @@ pub fn Projection.rate(self, places: [Position]) -> Rating {
     areas += stretch.area_scale.ln().powi(2)
     angles += stretch.angle_degrees.powi(2)
     gap.narrow_to(degrees_east(place, @center))
+  }
+
+  // A gap that's wide enough to be a tear has to be the middle one.
+  prove every west in places {
+    every east in places {
+      if (degrees_east(east, @center) - degrees_east(west, @center)).round_to(9) > 180.0 {
+        degrees_east(west, @center) < 0.0 < degrees_east(east, @center)
+      }
+    }
+  } by {
+    a_wide_gap_spans_the_middle(degrees_east(west, @center), degrees_east(east, @center))
   }
 
   tears = @formula.has_seam() and gap.is_a_tear()
@@ -179,6 +213,23 @@ fn Rating.error_in(self, goal: Goal) -> F64 {
 
 // The claims about rankings are written in terms of these definitions.
 
+// Two places that are shown are over 180 degrees apart on the map, with none shown between them.
+spec fn Projection.has_wide_gap(self, places: [Position]) -> Bool {
+  any west in places {
+    any east in places {
+      @obstacle(west) is none
+        and @obstacle(east) is none
+        and (degrees_east(east, @center) - degrees_east(west, @center)).round_to(9) > 180.0
+        and every other in places {
+          @obstacle(other) is not none
+            or not (degrees_east(west, @center)
+              < degrees_east(other, @center)
+              < degrees_east(east, @center))
+        }
+    }
+  }
+}
+
 // Of any two that omit as many places, the earlier only tears them if the later does too.
 spec fn is_untorn_first(ratings: [Rating]) -> Bool {
   every later in 0..ratings.size {
@@ -263,7 +314,12 @@ spec fn stated_error(errors: Errors, goal: Goal) -> F64 {
   }
 }
 
-// The rest is for the proof of `rank_among`.
+// The rest is for the proofs of `rate` and `rank_among`.
+
+proof fn a_wide_gap_spans_the_middle(west: F64, east: F64) {
+  require -180.0 <= west <= 180.0, -180.0 <= east <= 180.0
+  claim if (east - west).round_to(9) > 180.0 { west < 0.0 < east }
+}
 
 spec fn is_due_ahead(rating: Rating, other: Rating, goal: Goal, favorite: Favorite?) -> Bool {
   (is_less_distorted(rating, other, goal) and not is_favored_over(other, rating, favorite))

@@ -52,6 +52,8 @@ pub fn on_equator(position: Position) -> Position { Position { ..position, latit
 
 // How far a position is east of a center, from -180 on a map's west edge to 180 on its east.
 pub fn degrees_east(position: Position, center: Position) -> F64 {
+  claim -180.0 <= result <= 180.0
+
   degrees = wrap_longitude(position.longitude - center.longitude)
   if degrees.abs() != 180.0 { return degrees }
   if position.given_longitude > center.given_longitude { 180.0 } else { -180.0 }
