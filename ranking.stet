@@ -36,27 +36,7 @@ pub fn Projection.rate(self, places: [Position]) -> Rating {
   var omitted = List<Omission>(), lengths = 0.0, areas = 0.0, angles = 0.0
   var gap = MiddleGap {}
   for index, place in places {
-    invariant every other in places[..index] {
-      if @obstacle(other) is none {
-        if degrees_east(other, @center) < 0.0 {
-          gap.west is some(west) and degrees_east(other, @center) <= west
-        } else {
-          gap.east is some(east) and east <= degrees_east(other, @center)
-        }
-      }
-    }
-
-    invariant if gap.west is some(west) {
-      west < 0.0 and any other in places[..index] {
-        @obstacle(other) is none and degrees_east(other, @center) == west
-      }
-    }
-
-    invariant if gap.east is some(east) {
-      east >= 0.0 and any other in places[..index] {
-        @obstacle(other) is none and degrees_east(other, @center) == east
-      }
-    }
+    invariant @has_middle_gap(places[..index], gap)
 
     stretch = @distortion(place) catch obstacle {
       omitted.push(Omission { index, obstacle })
@@ -69,17 +49,7 @@ pub fn Projection.rate(self, places: [Position]) -> Rating {
     gap.narrow_to(degrees_east(place, @center))
   }
 
-  // A gap that's wide enough to be a tear has to be the middle one.
-  prove every west in places {
-    every east in places {
-      if (degrees_east(east, @center) - degrees_east(west, @center)).round_to(9) > 180.0 {
-        degrees_east(west, @center) < 0.0 < degrees_east(east, @center)
-      }
-    }
-  } by {
-    a_wide_gap_spans_the_middle(degrees_east(west, @center), degrees_east(east, @center))
-  }
-
+  proof only_the_middle_gap_can_tear(self, places, gap)
   tears = @formula.has_seam() and gap.is_a_tear()
   if omitted.size == places.size {
     return Rating { projection: self, omitted, tears, errors: none }
@@ -315,6 +285,40 @@ spec fn stated_error(errors: Errors, goal: Goal) -> F64 {
 }
 
 // The rest is for the proofs of `rate` and `rank_among`.
+
+// Each end of the gap is a place that's shown, and no other on its side is nearer to the middle.
+spec fn Projection.has_middle_gap(self, places: [Position], gap: MiddleGap) -> Bool {
+  is_west_shown =
+    gap.west is none or (gap.west is some(west) and west < 0.0 and @shows_one_at(places, west))
+  is_east_shown =
+    gap.east is none or (gap.east is some(east) and east >= 0.0 and @shows_one_at(places, east))
+  is_west_shown and is_east_shown and every place in places {
+    @obstacle(place) is not none
+      or (gap.west is some(west) and degrees_east(place, @center) <= west)
+      or (gap.east is some(east) and east <= degrees_east(place, @center))
+  }
+}
+
+spec fn Projection.shows_one_at(self, places: [Position], degrees: F64) -> Bool {
+  any place in places {
+    @obstacle(place) is none and degrees_east(place, @center) == degrees
+  }
+}
+
+proof fn only_the_middle_gap_can_tear(map: Projection, places: [Position], gap: MiddleGap) {
+  require map.has_middle_gap(places, gap)
+  claim gap.is_a_tear() == map.has_wide_gap(places)
+
+  prove every west in places {
+    every east in places {
+      if (degrees_east(east, map.center) - degrees_east(west, map.center)).round_to(9) > 180.0 {
+        degrees_east(west, map.center) < 0.0 < degrees_east(east, map.center)
+      }
+    }
+  } by {
+    a_wide_gap_spans_the_middle(degrees_east(west, map.center), degrees_east(east, map.center))
+  }
+}
 
 proof fn a_wide_gap_spans_the_middle(west: F64, east: F64) {
   require -180.0 <= west <= 180.0, -180.0 <= east <= 180.0
