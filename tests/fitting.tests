@@ -1,5 +1,6 @@
 import projections { Goal, Kind, NoPlaces, Position, Projection, rank }
 import random
+import ./filling { ring_of }
 import ./globe { Xyz, any_position, degrees_between, mix, position_at, travel, xyz }
 
 fn ring(center: Position, radius: F64) -> List<Position> {
@@ -54,6 +55,43 @@ test "a map of the United States is centered on them" {
 
   map = Projection.fitted(each(Kind.all), corners)
   expect degrees_between(map.center, Position(-96.7, 39.0)) < 2.0
+}
+
+test "for five Pacific ports, the fitted Mercator beats the conic" {
+  ports = ring_of([(139.7, 35.7), (-122.4, 37.8), (151.2, -33.9), (-71.6, -33.0), (174.8, -36.8)])
+  ranked = rank(ports)
+  expect ranked[..2].map(rating => rating.projection.kind) == [:mercator, :conic]
+  expect ranked[..2].filter_map(rating => rating.errors?.overall) == [0.022047340, 0.111024050]
+
+  center = ranked[0].projection.center
+  expect center.longitude.is_near(-168.577556, 5e-7) and center.latitude.is_near(-35.498313, 5e-7)
+}
+
+test "places that balance about the equator get the northern Mercator" {
+  best = rank(ring_of([(0.0, 60.0), (10.0, 60.0), (0.0, -60.0), (10.0, -60.0)]))[0]
+  expect best.projection.kind == :mercator and best.errors?.overall == 0.0
+  expect degrees_between(best.projection.center, Position(5.0, 60.0)) < 1e-12
+}
+
+test "a fitted Mercator has the best latitude for the places that it shows" {
+  indonesia = ring_of([(95.0, 5.0), (107.0, -6.0), (119.0, -5.0), (141.0, -3.0)])
+  channel = ring_of([(-5.0, 50.0), (1.5, 51.0), (-1.5, 49.5), (0.0, 49.5)])
+  arctic = ring_of([(0.0, 90.0), (10.0, 80.0), (20.0, 78.0)])
+  (places, index, latitude, omitted, error) = each(
+    (indonesia, 0, -4.873881, 0, 0.001469614),
+    (channel, 3, 50.006693, 0, 0.012852868),
+    (arctic, 3, 79.046680, 1, 0.090041071),
+  )
+
+  rating = rank(places)[index]
+  expect rating.projection.kind == :mercator
+  expect rating.projection.center.latitude.is_near(latitude, 5e-7)
+  expect rating.omitted.size == omitted and rating.errors?.overall == error
+}
+
+test "a place that Mercator omits still has a say in its side of the equator" {
+  map = Projection.fitted(:mercator, ring_of([(0.0, -90.0), (10.0, 30.0)]))
+  expect map.center.latitude.is_near(-30.0, 1e-12)
 }
 
 test "a fitted map is the one that the rules of thumb give" (seed: u32) {
