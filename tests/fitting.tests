@@ -1,7 +1,7 @@
 import projections { Goal, Kind, NoPlaces, Position, Projection, rank }
 import random
 import ./filling { ring_of }
-import ./globe { Xyz, any_position, degrees_between, mix, position_at, travel, xyz }
+import ./globe { Xyz, any_position, between, degrees_between, mix, position_at, travel, xyz }
 
 fn ring(center: Position, radius: F64) -> List<Position> {
   List.filled_by(12, i => travel(center, F64(i) * 30.0, radius))
@@ -92,6 +92,21 @@ test "a fitted Mercator has the best latitude for the places that it shows" {
 test "a place that Mercator omits still has a say in its side of the equator" {
   map = Projection.fitted(:mercator, ring_of([(0.0, -90.0), (10.0, 30.0)]))
   expect map.center.latitude.is_near(-30.0, 1e-12)
+}
+
+test "no Mercator has a lower overall error than the fitted one" (seed: u32) {
+  var rng = random.new(seed)
+  places = List.filled_by(1 + rng.below(8), _ => any_position(edit rng))
+  fitted = Projection.fitted(:mercator, places)
+  error = fitted.rate(places).errors?.overall else return
+
+  for _ in 0..20 {
+    step = between(edit rng, -1.0, 1.0) * 10.0.pow(between(edit rng, -5.0, 1.0))
+    for latitude in [fitted.center.latitude + step, any_position(edit rng).latitude] {
+      rival = Projection(:mercator, Position(fitted.center.longitude, off_the_poles(latitude)))
+      expect error <= (rival.rate(places).errors?.overall else panic("it shows the same places"))
+    }
+  }
 }
 
 test "a fitted map is the one that the rules of thumb give" (seed: u32) {
