@@ -20,6 +20,7 @@
 13. The maps of my favorite kind keep the order that they have without a favorite, and so do all the rest.
 14. The world's box with holes fills the same places as the outside of those holes.
 15. Of maps that omit as many places, none that tears them ranks above one that doesn't.
+16. No Mercator has a lower overall error for my places than the fitted one, short of the limit at the poles.
 
 ## Other rules
 - Mercator and the conic keep north up. The center sets the middle meridian, the origin and, unless a conic is given parallels, the latitude where the scale is true.
@@ -43,7 +44,7 @@
 - A center or a standard parallel within 0.001° of a pole counts as being at the pole.
 - `invert` refuses a point within 0.00099° of a singularity, and not 0.001°, so that a place that's only just visible comes back.
 - `invert` allows for rounding at a map's edge, and for no more: 1e-7° beyond the seam, and under 1e-14 radii outside the orthographic's disk.
-- A fitted projection is centered on the places' center of mass, or on the first place if they balance. Mercator and the conic take the places' mean latitude instead, and the conic's parallels follow the one-sixth rule. Those latitudes are kept 0.002° clear of the poles. Fitting doesn't search, so another center may show more of the places.
+- A fitted projection is centered on the places' center of mass, or on the first place if they balance. The conic takes the places' mean latitude instead, and its parallels follow the one-sixth rule. Of Mercator's two best latitudes, it takes the one on the side of that mean, which counts omitted places too, or the northern if the mean is 0. If it shows no place, it takes the mean. Those latitudes are kept 0.002° clear of the poles. Fitting doesn't search, so another center may show more of the places.
 - A ranking goes by the number of places omitted, then by whether the map tears them, and then by distortion. Each map is rated on all the places that it shows, whatever its rivals show, since that's what its reader will see.
 - A rating's errors are rounded to nine decimal places, and two that are then equal tie. A tie in a ranking goes to my favorite kind, then to the lower overall error, and then to the earlier candidate.
 - A map of my favorite kind goes ahead of one of another kind that omits as many places and tears alike, exactly when its error for my goal is no more than the margin above that one's. The difference is taken to nine decimal places, and the margin isn't rounded.

@@ -33,14 +33,9 @@ fn main() {
   best = projections.rank([lisbon, helsinki, tokyo])[0]
   Console.print(best.projection.kind.name)  // conic
 
-  // Stay with Mercator, unless another map's error is lower by more than 0.002.
-  indonesia = [
-    Position(95.0, 5.0),
-    Position(107.0, -6.0),
-    Position(119.0, -5.0),
-    Position(141.0, -3.0),
-  ]
-  chart = projections.rank(indonesia, favorite: Favorite(:mercator, 0.002))[0]
+  // Stay with Mercator, unless another map's error is lower by more than 0.02.
+  channel = [Position(-5.0, 50.0), Position(1.5, 51.0), Position(-1.5, 49.5), Position(0.0, 49.5)]
+  chart = projections.rank(channel, favorite: Favorite(:mercator, 0.02))[0]
   Console.print(chart.projection.kind.name)  // mercator, though the conic is a little better
 }
 ```
@@ -69,6 +64,8 @@ There are two demos. `stet build demo/main.stet -o tmp/flight` builds one that c
 **Coordinates.** The center is at (0, 0), where x grows to the east and y to the north. The unit is the sphere's radius, so multiply by 6,371 for kilometers. Mercator and the conic keep the poles as their axis, and their seam is the meridian opposite the center. A position that's exactly on it is drawn on the east edge if its longitude is greater than the center's, as you gave them both, and otherwise on the west. So on a map at 180, data from 0 to 360 runs from edge to edge, in lines and areas too. Longitudes still read back wrapped, so pass on the `Position` itself to keep its edge.
 
 **A conic's parallels.** Read them with `if map.parallels is some((first, second))`. They're the two that you gave, in your order, or the center's latitude twice if you gave none. A fitted conic has the southern one first. `Projection.conic(map.center, first, second)` makes the same map again.
+
+**A fitted map** is centered on your places by rules of thumb, except that Mercator takes the latitude that gives the lowest overall error for the places that it shows. That may be far from the places' middle: for places at 60°N and 60°S, it's 60°N.
 
 **What isn't visible.** The orthographic hides what's beyond its horizon. The singularities are both poles for Mercator and the conic, and the point opposite the center for the stereographic. A place within 0.001° of one counts as being at it.
 
@@ -138,7 +135,7 @@ All the trigonometry is, mostly on generated input that leans toward the poles, 
 - Which points an area fills, against a slow model that counts places all over the globe, and which side a ring encloses in a tie. That the world's box with holes fills the same places as the outside of those holes.
 - That an area's borders are the pieces of its lines, that its outline follows the map's edge, and that a ring which doesn't cross itself gets no bridge along that edge. That rings which leave the map and come back the same way share one copy of the edge.
 - Distortion, against the stretch of a tiny projected cross.
-- A ranking's errors, that maps which distort alike tie, that a full tie keeps your order, that adding or removing a candidate doesn't reorder the others, and the fitted centers and parallels.
+- A ranking's errors, that maps which distort alike tie, that a full tie keeps your order, that adding or removing a candidate doesn't reorder the others, and the fitted centers and parallels. That no Mercator has a lower overall error than the fitted one, against rivals near it and far from it.
 - Which maps tear your places, against a slow model that sorts them from west to east.
 - A ranking with a favorite, against a slow model that picks one winner at a time, with margins at and beside the differences between errors. That naming a favorite or widening its margin never moves it down, and that its maps and the rest each keep exactly the order that they had.
 - The tolerances and limits that this page and NOTES.md state, and the example's output. Scripts run a million vertices, edges and places, but don't judge their times.

@@ -36,8 +36,8 @@ pub fn rank(places: [Position], goal: Goal = :overall, favorite: Favorite? = non
   rank_among(Kind.all.map(kind => Projection.fitted(kind, places)), places, goal, favorite)
 }
 
-// A projection that's centered on the places. It follows a mapmaker's rules of thumb, and doesn't
-// search for the least distortion.
+// A projection that's centered on the places. Mercator takes the latitude with the lowest overall
+// error. Otherwise this follows a mapmaker's rules of thumb, and doesn't seek the least distortion.
 pub fn Projection.fitted(kind: Kind, places: [Position]) -> Projection fails NoPlaces {
   claim fails == places.is_empty()
   claim if succeeds { result.kind == kind }
@@ -46,7 +46,10 @@ pub fn Projection.fitted(kind: Kind, places: [Position]) -> Projection fails NoP
 
   middle = center_of_mass(places)
   match kind {
-    :mercator => Projection(kind, on_mean_parallel(middle, places))
+    :mercator => {
+      rough = Projection(kind, on_mean_parallel(middle, places))
+      Projection(kind, on_best_parallel(rough, places))
+    }
     :conic => {
       (south, north) = standard_parallels(places)
       Projection.conic(on_mean_parallel(middle, places), south, north)
@@ -72,6 +75,25 @@ fn on_mean_parallel(middle: Position, places: [Position]) -> Position {
   mean = math.sum_of(places, place => place.latitude) / F64(places.size)
   Position(middle.longitude, clear_of_poles(mean))
 }
+
+// Moves a Mercator's center along its meridian, and on its own side of the equator, to where the
+// places that it shows have the lowest overall error. The logarithm of a place's scale is its swell
+// less the center's, so the sum of their squares is least if the center has the mean swell.
+fn on_best_parallel(mercator: Projection, places: [Position]) -> Position {
+  shown = places.filter(place => mercator.obstacle(place) is none)
+  if shown.is_empty() { return mercator.center }
+
+  mean = math.sum_of(shown, place => swell_at(place.latitude)) / F64(shown.size)
+  north = clear_of_poles(latitude_with(mean))
+  is_south = mercator.center.latitude < 0.0 and north > 0.0
+  Position(mercator.center.longitude, if is_south { -north } else { north })
+}
+
+// The logarithm of 1 / cos(latitude), in a form that keeps its digits near the equator.
+fn swell_at(latitude: F64) -> F64 { latitude.to_radians().tan().powi(2).log1p() / 2.0 }
+
+// Undoes `swell_at`, in the north.
+fn latitude_with(swell: F64) -> F64 { (2.0 * swell).expm1().sqrt().atan().to_degrees() }
 
 // The one-sixth rule puts each parallel that far in from an end of the range of latitudes.
 fn standard_parallels(places: [Position]) -> (F64, F64) {

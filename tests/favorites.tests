@@ -19,14 +19,14 @@ fn centers(ratings: [Rating]) -> List<Position> { ratings.map(rating => rating.p
 
 test "a favorite that's within the margin comes first, and keeps its error" {
   plain = rank(indonesia())
-  expect kinds(plain) == [:conic, :mercator, :stereographic, :orthographic]
-  expect plain[0].errors?.overall == 0.001965037 and plain[1].errors?.overall == 0.003207630
+  expect kinds(plain) == [:mercator, :conic, :stereographic, :orthographic]
+  expect plain[0].errors?.overall == 0.001469614 and plain[1].errors?.overall == 0.001965037
 
-  ranked = rank(indonesia(), favorite: Favorite(:mercator, 0.002))
-  expect kinds(ranked) == [:mercator, :conic, :stereographic, :orthographic]
-  expect ranked[0].errors?.overall == 0.003207630
+  ranked = rank(indonesia(), favorite: Favorite(:conic, 0.0005))
+  expect kinds(ranked) == [:conic, :mercator, :stereographic, :orthographic]
+  expect ranked[0].errors?.overall == 0.001965037
 
-  unmoved = each(Favorite(:mercator, 0.001), Favorite(:conic, 1.0))
+  unmoved = each(Favorite(:conic, 0.0004), Favorite(:mercator, 1.0))
   expect kinds(rank(indonesia(), favorite: unmoved)) == kinds(plain)
 }
 
@@ -34,7 +34,7 @@ test "a favorite can go from last to first" {
   plain = rank(channel())
   expect kinds(plain) == [:conic, :stereographic, :orthographic, :mercator]
   expect plain.filter_map(rating => rating.errors?.overall)
-    == [0.000043411, 0.000270746, 0.000382968, 0.012853622]
+    == [0.000043411, 0.000270746, 0.000382968, 0.012852868]
 
   expect kinds(rank(channel(), favorite: Favorite(:mercator, 0.02)))
     == [:mercator, :conic, :stereographic, :orthographic]

@@ -90,8 +90,8 @@ test "a fitted Mercator has the best latitude for the places that it shows" {
 }
 
 test "a place that Mercator omits still has a say in its side of the equator" {
-  map = Projection.fitted(:mercator, ring_of([(0.0, -90.0), (10.0, 30.0)]))
-  expect map.center.latitude.is_near(-30.0, 1e-12)
+  map = Projection.fitted(:mercator, ring_of([(0.0, -90.0), (10.0, 20.0)]))
+  expect map.center.latitude.is_near(-20.0, 1e-12)
 }
 
 test "no Mercator has a lower overall error than the fitted one" (seed: u32) {
@@ -139,11 +139,27 @@ fn fit_by_hand(kind: Kind, places: [Position], center_of_mass: Position) -> Proj
 
   latitudes = places.map(place => place.latitude).sorted_by(latitude => latitude)
   center = Position(center_of_mass.longitude, off_the_poles(latitudes.sum() / F64(places.size)))
-  if kind == :mercator { return Projection(kind, center) }
+  if kind == :mercator { return mercator_by_hand(places, center) }
 
   (south, north) = (latitudes[0], latitudes[latitudes.size - 1])
   first = off_the_poles((5.0 * south + north) / 6.0)
   Projection.conic(center, first, off_the_poles((south + 5.0 * north) / 6.0))
+}
+
+// The cosine of its latitude is the geometric mean of those of the places that it shows.
+fn mercator_by_hand(places: [Position], mean: Position) -> Projection {
+  map = Projection(:mercator, mean)
+  logarithms = places
+    .filter(place => map.obstacle(place) is none)
+    .map(place => (-2.0 * (place.latitude / 2.0).to_radians().sin().powi(2)).log1p())
+  if logarithms.is_empty() { return map }
+
+  versine = -(logarithms.sum() / F64(logarithms.size)).expm1()
+  north = off_the_poles(2.0 * (versine / 2.0).sqrt().asin().to_degrees())
+
+  // Rounding can decide the sign of the mean latitude, so this reads it from the conic.
+  is_south = Projection.fitted(:conic, places).center.latitude < 0.0
+  Projection(:mercator, Position(mean.longitude, if is_south { -north } else { north }))
 }
 
 fn off_the_poles(latitude: F64) -> F64 { latitude.clamp(-89.998, 89.998) }
@@ -179,7 +195,10 @@ test "places that only nearly balance are centered between them" {
 test "places that balance each other are centered on the first" {
   places = [Position(10.0, 20.0), Position(-170.0, -20.0)]
   expect Projection.fitted(each(Kind.stereographic, Kind.orthographic), places).center == places[0]
-  expect Projection.fitted(each(Kind.mercator, Kind.conic), places).center == Position(10.0, 0.0)
+  expect Projection.fitted(:conic, places).center == Position(10.0, 0.0)
+
+  center = Projection.fitted(:mercator, places).center
+  expect center.longitude == 10.0 and center.latitude.is_near(20.0, 1e-12)
 }
 
 test "there's no ranking for no places" { expect rank([]) fails NoPlaces {} }

@@ -41,15 +41,18 @@ test "a projection doesn't win by hiding a place" {
 test "each map is rated on all the places that it shows, whatever its rivals show" {
   places = [
     Position(0.0, 90.0),
-    Position(-70.0, 40.0),
-    Position(-120.0, -60.0),
-    Position(40.0, 40.0),
+    Position(-70.0, 30.0),
+    Position(-120.0, -70.0),
+    Position(40.0, 30.0),
   ]
   expect kinds(rank(places)) == [:stereographic, :orthographic, :mercator, :conic]
 
   // These two omit different places, and Mercator is the better at those that both show.
   pair = [Kind.mercator, Kind.orthographic].map(kind => Projection.fitted(kind, places))
   expect kinds(rank_among(each(pair, pair.reversed()), places)) == [:orthographic, :mercator]
+
+  shared = places.filter(place => pair.all(map => map.obstacle(place) is none))
+  expect kinds(rank_among(pair, shared)) == [:mercator, :orthographic]
 }
 
 test "adding or removing a candidate never reorders the others" (seed: u32, goal: Goal) {

@@ -120,12 +120,8 @@ test "the README's example gives what its comments say" {
   expect area.rings.size == 1 and area.omitted.size == 1
   expect projections.rank([lisbon, helsinki, tokyo])[0].projection.kind == :conic
 
-  indonesia = [
-    Position(95.0, 5.0),
-    Position(107.0, -6.0),
-    Position(119.0, -5.0),
-    Position(141.0, -3.0),
-  ]
-  chart = projections.rank(indonesia, favorite: Favorite(:mercator, 0.002))[0]
+  channel = [Position(-5.0, 50.0), Position(1.5, 51.0), Position(-1.5, 49.5), Position(0.0, 49.5)]
+  chart = projections.rank(channel, favorite: Favorite(:mercator, 0.02))[0]
   expect chart.projection.kind == :mercator
+  expect projections.rank(channel)[0].projection.kind == :conic
 }
