@@ -1,9 +1,5 @@
 # Notes
 
-## Open questions
-- Should my favorite come first if it's within the margin, but omits more places than the winner? The ticket says that it "comes first", but rule 6 says that no map ranks above one that omits fewer. Rule 6 is kept, so Mercator isn't chosen for places that include a pole.
-- Should a favorite that's too far behind the winner still pass the other maps that it's within the margin of? The ticket only says that "the winner stays first". It passes them, since otherwise removing the winner would reorder the rest, against rule 6.
-
 ## Rules that must always hold
 1. If I project a visible point and invert it, I get my point back, within the stated tolerance.
 2. A point on the hidden side or at a singularity gets a reason and no coordinates. Every other point gets finite coordinates.
@@ -21,6 +17,8 @@
 14. The world's box with holes fills the same places as the outside of those holes.
 15. Of maps that omit as many places, none that tears them ranks above one that doesn't.
 16. No Mercator has a lower overall error for my places than the fitted one, short of the limit at the poles.
+17. A favorite never passes a map that omits fewer places.
+18. A favorite that's too far behind the winner still passes each rival that it's within the margin of, unless rule 15 or 17 forbids it.
 
 ## Other rules
 - Mercator and the conic keep north up. The center sets the middle meridian, the origin and, unless a conic is given parallels, the latitude where the scale is true.
