@@ -33,6 +33,27 @@ fn islands() -> List<List<Position>> {
   })
 }
 
+// The world's box, with a million positions on its east side, in the northern hemisphere.
+fn world_box() -> List<Position> {
+  east = List.filled_by(count, i => Position(180.0, 10.0 + 70.0 * F64(i) / F64(count)))
+  [Position(-180.0, 90.0), Position(-180.0, -90.0), Position(180.0, -90.0)]
+    + east
+    + [Position(180.0, 90.0)]
+}
+
+// Ten thousand circles around the stereographic's far point, which each run to it and back.
+fn contours() -> List<List<Position>> {
+  List.filled_by(10_000, contour => {
+    radius = 30.0 + 0.001 * F64(contour)
+    circle = List.filled_by(100, i => {
+      angle = (360.0 * F64(i % 99) / 99.0).to_radians()
+      Position(180.0 + radius * angle.cos(), radius * angle.sin())
+    })
+
+    circle + [Position(180.0, 0.0)]
+  })
+}
+
 fn fill(name: Str, kind: Kind, rings: [List<Position>], expected_rings: Int) {
   start = Clock.monotonic()
   area = Projection(kind, Position(0.0, 0.0)).project_area(rings)
@@ -54,4 +75,11 @@ fn main() {
     fill("comb", kind, [comb(edge)], comb_rings)
     fill("islands", kind, islands(), island_rings)
   }
+
+  fill("ocean", :mercator, [world_box()], 3)
+
+  // Each has its own ring, and the outside of an even number adds the one outline.
+  area = Projection(:stereographic, Position(0.0, 0.0)).project_area(contours(), side: :outside)
+  edge = area.rings.sum(ring => ring.count(vertex => vertex.source == :map_edge))
+  if area.rings.size != 10_001 or edge > 2 * 65_536 { panic("the area has {edge} edge vertices") }
 }
