@@ -119,7 +119,7 @@ These hold for every call that returns. **None of the geometry is proved.** The 
 - Each rating is the one that `rate` gives for all of your places, with or without a favorite.
 - No map ranks above one that omits fewer places, not even your favorite.
 - Of maps that omit as many, none that tears your places ranks above one that doesn't, not even your favorite.
-- Of two maps that omit as many and tear alike, the one with the lower error for your goal comes first, and in a tie, the one with the lower overall error. The only exception is that a map of your favorite kind may pass one of another kind.
+- Of two maps that omit as many and tear alike (both do, or neither does), the one with the lower error for your goal comes first, and in a tie, the one with the lower overall error. The only exception is that a map of your favorite kind may pass one of another kind.
 - Your favorite is ahead of another kind's map that omits as many and tears alike if its error is no more than the margin above that map's, and behind it otherwise. This is only tested where an error or the margin is over 1,000, or your favorite is worse by the margin, give or take a billionth.
 - The proofs of the last two rules assume that both maps have errors, and that none is NaN. That no error is NaN is only tested, and so is the order of maps that show none of your places.
 - A margin is refused exactly when it's negative or isn't finite. A favorite has the kind and the margin that you gave it.
