@@ -36,6 +36,7 @@ pub fn Projection.rate(self, places: [Position]) -> Rating {
   var omitted = List<Omission>(), lengths = 0.0, areas = 0.0, angles = 0.0
   var gap = MiddleGap {}
   for index, place in places {
+    // This is what the lemma after the loop starts from.
     invariant @has_middle_gap(places[..index], gap)
 
     stretch = @distortion(place) catch obstacle {
