@@ -3,6 +3,7 @@
 import math { pi }
 import projections { AreaOmission, AreaVertex, Kind, Obstacle, Position, Projection, Side }
 import ./filling { fills, measure, ring_of, sketch }
+import ./tracing { halfway }
 
 const triangle = [(0.0, 0.0), (60.0, 0.0), (0.0, 60.0)]
 const polar_square = [(-135.0, -70.0), (-45.0, -70.0), (45.0, -70.0), (135.0, -70.0)]
@@ -140,6 +141,15 @@ test "a time zone is filled, even where none of its positions is visible" {
   expect area.rings.sum(ring => measure(ring)).is_near(0.210, 0.005)
 }
 
+test "a time zone that's partly behind the western horizon is filled up to it" {
+  globe = map_at(:orthographic)
+  zone = ring_of([(-150.0, -90.0), (-150.0, 90.0), (-60.0, 90.0), (-60.0, -90.0)])
+  area = globe.project_area([zone])
+  expect area.omitted.is_empty()
+  expect fills(globe, area, [(-75.0, 0.0), (-45.0, 0.0)]) == [true, false]
+  expect area.rings.sum(ring => measure(ring)).is_near(0.210, 0.005)
+}
+
 test "the equator encloses the side on its left" {
   map = map_at(:mercator)
   equator = ring_of([(0.0, 0.0), (90.0, 0.0), (180.0, 0.0), (-90.0, 0.0)])
@@ -197,6 +207,20 @@ test "the world's box is the whole map, and a second one takes it away" {
   expect fills(map, map.project_area([box, box]), [(10.0, 45.0)]) == [false]
 }
 
+test "the world's box may double back along a side, and its longitudes are wrapped" {
+  map = map_at(:mercator)
+  doubled = ring_of(world_box[..2] + [(180.0, 30.0), (180.0, -30.0)] + world_box[2..])
+  wrapped = ring_of([(-180.0, -90.0), (540.0, -90.0), (540.0, 90.0), (-180.0, 90.0)])
+  expect fills(map, map.project_area([each(doubled, wrapped)]), [(10.0, 45.0)]) == [true]
+}
+
+test "a box that's over 180 degrees wide fills the other side of the world" {
+  map = map_at(:mercator)
+  box = ring_of([(-100.0, -10.0), (100.0, -10.0), (100.0, 10.0), (-100.0, 10.0)])
+  expect fills(map, map.project_area([box]), [(170.0, 0.0), (170.0, 40.0), (0.0, 0.0)])
+    == [true, true, false]
+}
+
 test "a ring that isn't quite the world's box encloses its smaller side" {
   (map, box) = (map_at(each(Kind.all)), ring_of(world_box))
   ring = each(
@@ -237,6 +261,25 @@ test "an area is refused for its tolerance, even if it has no rings" {
 test "an area's tolerance is 0.001, and its side is the inside, unless others are given" {
   rings: List<List<Position>> = [ring_of(polar_square)]
   expect albers().project_area(rings) == albers().project_area(rings, 0.001, :inside)
+}
+
+test "the map's edge meets a very fine tolerance" {
+  rings = map_at(:orthographic).project_area([], 1e-8, :outside).rings
+  expect rings.size == 1
+
+  for i, vertex in rings[0] {
+    middle = halfway(vertex.point, rings[0][(i + 1) % rings[0].size].point)
+    expect middle.x.hypot(middle.y).is_near(1.0, 1e-8)
+  }
+}
+
+test "a border meets a very fine tolerance, with the points of its line" {
+  (map, ring) = (map_at(:orthographic), ring_of(triangle))
+  rings = map.project_area([ring], 1e-8).rings
+  expect rings.size == 1 and measure(rings[0]).is_near(0.51050416, 2e-8)
+
+  line = map.project_line(ring + [ring[0]], 1e-8).pieces[0].map(vertex => vertex.point)
+  expect rings[0].map(vertex => vertex.point) == line[..line.size - 1]
 }
 
 test "a first position that's repeated at the end is a position like any other" {

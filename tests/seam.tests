@@ -31,6 +31,13 @@ test "the seam's side goes by both longitudes as they were given" {
   expect map.project(Position(west, 10.0)).x.is_near(-3.141593, 5e-7)
 }
 
+test "a longitude with decimals can just miss the seam" {
+  (middle, longitude, x) =
+    each((76.1, 256.1, -3.141593), (76.125, 256.125, 3.141593), (76.125, -103.875, -3.141593))
+  map = Projection(:mercator, Position(middle, 0.0))
+  expect map.project(Position(longitude, 0.0)).x.is_near(x, 5e-7)
+}
+
 test "longitudes are still compared after wrapping" {
   expect Position(360.0, 10.0) == Position(0.0, 10.0)
   expect Position(180.0, 10.0) != Position(-180.0, 10.0)
@@ -107,4 +114,13 @@ test "an inverted position that's off the seam counts as given just as it reads"
   center = map.invert(map.project(Position(270.0, 0.0)))
   expect center.longitude == -90.0
   expect Projection(:mercator, center).project(Position(90.0, 10.0)).x > 0.0
+}
+
+test "a fitted center counts as given just as it reads" {
+  map = Projection.fitted(:mercator, [Position(270.0, 0.0)])
+  expect map.center == Position(-90.0, 0.0)
+
+  (longitude, x) = each((90.0, 3.141593), (-270.0, -3.141593))
+  point = map.project(Position(longitude, 10.0))
+  expect point.x.is_near(x, 5e-7) and point.y.is_near(0.175426, 5e-7)
 }

@@ -22,6 +22,24 @@ test "a map that tears Fiji ranks below those that don't, even as the favorite" 
   expect ranked[0].errors?.overall == 0.000190579 and ranked[2].errors?.overall == 0.000190579
 }
 
+test "a favorite that tears still passes a rival that tears" {
+  (near, far) = (Position(180.0, -17.5), Position(0.0, -17.5))
+  candidates = [
+    Projection(:stereographic, near),
+    Projection(:conic, far),
+    Projection(:mercator, far),
+  ]
+  plain = rank_among(candidates, fiji())
+  expect names(plain) == ["stereographic 180", "conic 0", "mercator 0"]
+  expect plain.map(rating => rating.tears) == [false, true, true]
+  expect plain.filter_map(rating => rating.errors?.overall)
+    == [0.000378453, 0.000190579, 0.005434978]
+
+  expect names(rank_among(candidates, fiji(), favorite: Favorite(:mercator, 0.005))) == names(plain)
+  expect names(rank_among(candidates, fiji(), favorite: Favorite(:mercator, 0.01)))
+    == ["stereographic 180", "mercator 0", "conic 0"]
+}
+
 test "a map that tears the places still ranks above one that omits some" {
   candidates = [
     Projection(:orthographic, Position(88.0, 0.0)),
