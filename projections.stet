@@ -3,7 +3,9 @@
 
 pub module
 
-part filling, fitting, ranking
+part favorite, filling, fitting, ranking, rating, tearing
+part claims/ranking, claims/rating
+part proofs/ranking, proofs/rating
 
 import math
 import ./areas/area as areas { times_in }
