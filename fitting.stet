@@ -9,33 +9,6 @@ pub NoPlaces is Shown {
   fn text(self) -> Text { "at least one place is needed" }
 }
 
-// Fits one projection of each kind to the places, and returns the best first, as `rank_among` does.
-pub fn rank(places: [Position], goal: Goal = :overall, favorite: Favorite? = none) -> List<Rating>
-    fails NoPlaces {
-  claim fails == places.is_empty()
-  claim if succeeds {
-    result.size == 4 and every kind: Kind { result.any(rating => rating.projection.kind == kind) }
-  }
-
-  // No projection wins by leaving places out, or by a goal other than the one that was asked for.
-  claim if succeeds {
-    every i in 1..result.size { result[i - 1].omitted.size <= result[i].omitted.size }
-  }
-
-  claim if succeeds { is_untorn_first(result) }
-  claim if succeeds { is_least_distorted_first(result, goal, favorite) }
-  claim if succeeds and favorite is some(usual) { keeps_to_margin(result, goal, usual) }
-
-  // What's ranked is the fitted maps, as they show all of these places.
-  claim if succeeds {
-    every rating in result {
-      identical(rating, Projection.fitted(rating.projection.kind, places).rate(places))
-    }
-  }
-
-  rank_among(Kind.all.map(kind => Projection.fitted(kind, places)), places, goal, favorite)
-}
-
 // A projection that's centered on the places. Mercator takes the latitude with the lowest overall
 // error. Otherwise this follows a mapmaker's rules of thumb, and doesn't seek the least distortion.
 pub fn Projection.fitted(kind: Kind, places: [Position]) -> Projection fails NoPlaces {
