@@ -167,98 +167,3 @@ fn Projection.arcs_of(self, positions: [Position]) -> List<Arc> {
     }
   })
 }
-
-// The claims about areas are written in terms of these definitions.
-
-// There's a position with this index, and `project` gives it this point.
-spec fn Projection.is_drawn_at(self, positions: [Position], index: Int, point: Point) -> Bool {
-  position = positions.get(index) else return false
-  identical(@project(position) catch _ { return false }, point)
-}
-
-// The edge that starts at this index could go any way. The last one leads to the first position.
-spec fn Projection.is_ambiguous(self, ring: [Position], index: Int) -> Bool {
-  from = ring.get(index) else return false
-  to = ring.get(index + 1) else ring[0]
-  from.longitude != to.longitude and are_opposite(@place_of(from), @place_of(to))
-}
-
-// Each position that isn't visible, in order, with its ring, its index and its reason.
-spec fn Projection.area_omissions(self, rings: [List<Position>]) -> [AreaOmission] {
-  last = rings.last() else return []
-  ring = rings.size - 1
-  @area_omissions(rings[..ring]) + @ring_omissions(ring, last)
-}
-
-spec fn Projection.ring_omissions(self, ring: Int, positions: [Position]) -> [AreaOmission] {
-  @omissions(positions)
-    .map(omission => AreaOmission { ring, index: omission.index, obstacle: omission.obstacle })
-}
-
-// The rest carries what `project_line` claims of its vertices over to a ring's.
-
-spec fn renamed(piece: [Vertex], ring: Int, size: Int) -> [AreaVertex] {
-  piece.filter_map(vertex => in_ring(vertex, ring, size))
-}
-
-proof fn each_visible_vertex_is_there_once(
-  map: Projection,
-  positions: [Position],
-  index: Int,
-  point: Point,
-) {
-  claim map.visible_vertices(positions).count_of(Vertex { point, source: :original(index) })
-    == Int(map.is_drawn_at(positions, index, point))
-
-  if positions.size > 0 {
-    each_visible_vertex_is_there_once(map, positions[..positions.size - 1], index, point)
-  }
-}
-
-proof fn renaming_a_piece(
-  piece: [Vertex],
-  ring: Int,
-  size: Int,
-  given: Int,
-  index: Int,
-  point: Point,
-) {
-  claim renamed(piece, ring, size).count_of(AreaVertex { point, source: :original(given, index) })
-    == if given == ring and index < size {
-      piece.count_of(Vertex { point, source: :original(index) })
-    } else {
-      0
-    }
-}
-
-proof fn renaming_keeps_originals(
-  before: [List<Vertex>],
-  after: [List<AreaVertex>],
-  ring: Int,
-  size: Int,
-  given: Int,
-  index: Int,
-  point: Point,
-) {
-  require before.size == after.size
-  require every i in 0..before.size { identical(after[i], renamed(before[i], ring, size)) }
-  claim times_in(after, AreaVertex { point, source: :original(given, index) })
-    == if given == ring and index < size {
-      originals_in(before).count_of(Vertex { point, source: :original(index) })
-    } else {
-      0
-    }
-
-  if before.last() is some(last) {
-    renaming_keeps_originals(
-      before[..before.size - 1],
-      after[..before.size - 1],
-      ring,
-      size,
-      given,
-      index,
-      point,
-    )
-    renaming_a_piece(last, ring, size, given, index, point)
-  }
-}

@@ -4,8 +4,8 @@
 pub module
 
 part favorite, filling, fitting, ranking, rating, tearing
-part claims/ranking, claims/rating
-part proofs/ranking, proofs/rating
+part claims/filling, claims/ranking, claims/rating
+part proofs/filling, proofs/ranking, proofs/rating
 
 import math
 import ./areas/area as areas { times_in }
