@@ -57,7 +57,7 @@ pub fn Projection.project_area(
   if not (tolerance >= finest_tolerance) { fail :bad_tolerance(tolerance) }
 
   outline = Outline(@formula, tolerance)
-  var area = Area { rings: [], omitted: [] }, needs_outline = side == :outside
+  var area = Area { rings: [], omitted: [] }, inside_out_rings = 0
   for ring, positions in rings {
     if positions.is_empty() { continue }
 
@@ -66,16 +66,20 @@ pub fn Projection.project_area(
       close_ring(outline, @arcs_of(positions), border.pieces, @obstacle(positions[0]) is none)
     area.rings.append(closed.rings)
     area.omitted.append(border.omitted)
-
-    // By the even-odd rule, a second outline would only cancel the first.
-    needs_outline = needs_outline != closed.needs_outline
-
-    // The box was closed around its smaller side, which is nothing.
-    if is_world_box(positions) { needs_outline = not needs_outline }
+    if closed.is_inside_out { inside_out_rings += 1 }
   }
 
-  if needs_outline { area.rings.push(outline.whole()) }
+  if needs_outline(rings, side, inside_out_rings) { area.rings.push(outline.whole()) }
   area
+}
+
+// Whether an area needs the map's whole edge as a ring. By the even-odd rule, that ring swaps
+// what's filled with what isn't, and two swaps cancel. An area needs one swap for its outside, one
+// for each ring that came back inside out, and one for each world's box, since that was closed
+// around its smaller side, which is nothing.
+fn needs_outline(rings: [List<Position>], side: Side, inside_out_rings: Int) -> Bool {
+  swaps = Int(side == :outside) + inside_out_rings + rings.count(ring => is_world_box(ring))
+  swaps % 2 == 1
 }
 
 data Border { pieces: List<List<AreaVertex>>, omitted: List<AreaOmission> }

@@ -1,25 +1,13 @@
-// Closes the pieces of a ring along the edge of the map.
-//
-// Each piece enters and leaves the map at its edge. Those ends divide the edge into stretches that
-// are in turn enclosed and not, so the one thing to find out is which are which.
+// Joins the pieces of a ring along the edge of the map, so that they can be filled.
 
-import ../formulas/formula { Formula }
-import ../geometry/vector { Vector, north_pole }
-import ../lines/edge { edge_spans }
 import ./area { AreaVertex, times_in }
-import ./enclosure { Arc, enclosed_area }
-import ./outline { Outline, lap }
+import ./enclosure { Arc }
+import ./outline { Outline }
+import ./stretches { PieceEnd, Stretches }
 
-// A ring that leaves out less than this much of the edge, in marks, counts as enclosing all of it.
-// That's far more than rounding can put between the way off the map and the same way back, and
-// about one step of the stereographic's edge at the default tolerance.
-const sliver = 1e-4
-
-// If `needs_outline` is true, the rings fill the wrong side until the map's whole edge is added.
-pub data Closed { rings: List<List<AreaVertex>>, needs_outline: Bool }
-
-// Where a piece enters the map, or leaves it.
-data End { piece: Int, is_exit: Bool, mark: F64 }
+// Rings that are inside out fill just the part of the map that they shouldn't. A ring that encloses
+// the map's whole edge comes back that way, so that all such rings can share one outline.
+pub data Closed { rings: List<List<AreaVertex>>, is_inside_out: Bool }
 
 // The way along the edge, from where one piece leaves the map to where another enters it.
 data Link { from: F64, to: F64, next_piece: Int }
@@ -41,111 +29,38 @@ pub fn close_ring(
     every closed in result.rings { closed.size > 0 }
   }
 
-  if starts_visible and pieces.size > 1 {
+  is_cut = pieces.size > if starts_visible { 1 } else { 0 }
+  if is_cut and starts_visible {
     first = pieces.remove(0)
     pieces[pieces.size - 1].append(first)
-  } else if starts_visible or pieces.is_empty() {
-    return Closed { rings: pieces, needs_outline: encloses_mark_zero(outline.formula, ring, []) }
   }
 
-  var ends = List<End>()
+  stretches = Stretches(outline.formula, ring, if is_cut { ends_of(outline, pieces) } else { [] })
+  is_inside_out = stretches.encloses_whole_edge()
+  if not is_cut { return Closed { rings: pieces, is_inside_out } }
+
+  // No link passes the place where pairing starts, so that has to be in a stretch that the rings
+  // leave empty, or they would get bridges. If they're inside out, that's one that's enclosed.
+  ends = stretches.ends_after_widest(is_enclosed: is_inside_out)
+  Closed { rings: join(outline, pieces, pair_up(ends)), is_inside_out }
+}
+
+fn ends_of(outline: Outline, pieces: [List<AreaVertex>]) -> List<PieceEnd> {
+  var ends = List<PieceEnd>()
   for piece, vertices in pieces {
     (first, last) = (vertices[0].point, vertices[vertices.size - 1].point)
-    ends.push(End { piece, is_exit: false, mark: outline.mark_of(first) })
-    ends.push(End { piece, is_exit: true, mark: outline.mark_of(last) })
+    ends.push(PieceEnd { piece, is_exit: false, mark: outline.mark_of(first) })
+    ends.push(PieceEnd { piece, is_exit: true, mark: outline.mark_of(last) })
   }
 
-  ends.sort_by(end => end.mark)
-  is_zero_enclosed = encloses_mark_zero(outline.formula, ring, ends)
-
-  // A ring that encloses the whole edge is closed around its other side, so that all such rings can
-  // share one outline.
-  needs_outline = length_left_out(ends, is_zero_enclosed) < sliver
-  start = widest_gap(ends, is_zero_enclosed != needs_outline)
-  next_lap = ends[..start].map(end => End { ..end, mark: end.mark + lap })
-  Closed { rings: join(outline, pieces, pair_up(ends[start..] + next_lap)), needs_outline }
-}
-
-// Testing that one place would fail for a ring that passes through it, as the box around the world
-// does. So this closes the pieces as if it weren't enclosed, and measures them. They're then out by
-// a whole number of globes, which is the winding there, and rounding is far too small to matter.
-fn encloses_mark_zero(formula: Formula, ring: [Arc], ends: [End]) -> Bool {
-  along_arcs = ring.sum(arc => area_along(formula, arc))
-  along_edge =
-    ends.sum(end => area_to_mark(formula, end.mark) * if end.is_exit { -1.0 } else { 1.0 })
-  (enclosed_area(ring) - along_arcs - along_edge).round().floor_mod(2.0) == 1.0
-}
-
-// What's drawn is measured from an apex whose opposite place is off the map.
-fn apex_of(formula: Formula) -> Vector {
-  match formula {
-    :mercator(_) | :conic(_) => north_pole
-    :stereographic(map) => map.center
-    :orthographic(map) => map.center
-  }
-}
-
-// What an arc adds to the area. This has to cut it just where the line was cut.
-fn area_along(formula: Formula, arc: Arc) -> F64 {
-  apex = apex_of(formula)
-  var area = 0.0, reached = arc.from
-  for span in edge_spans(formula, arc.from, arc.middle, arc.to) {
-    (from, to) = (span.start.place, span.end.place)
-    if span.start.cut is not none {
-      area += hidden_area(formula, Arc { ..arc, from: reached, to: from })
-    }
-
-    area += Arc { from, to, middle: span.middle }.area_from(apex)
-    reached = to
-  }
-
-  if formula.shows(arc.to) {
-    area
-  } else {
-    area + hidden_area(formula, Arc { ..arc, from: reached })
-  }
-}
-
-// The orthographic's hidden side is measured from its own middle. The other maps hide too little to
-// count.
-fn hidden_area(formula: Formula, arc: Arc) -> F64 {
-  if formula is :orthographic(map) { arc.area_from(map.center.times(-1.0)) } else { 0.0 }
-}
-
-// What the edge adds on the way to a mark. A lap adds the whole globe, and on a map with a seam,
-// only the south side is far enough from the apex, and across its rays, to add anything.
-fn area_to_mark(formula: Formula, mark: F64) -> F64 {
-  if formula.has_seam() { min(mark, 1.0) } else { mark / lap }
-}
-
-// Adds up the stretches that aren't enclosed, in marks.
-fn length_left_out(ends: [End], is_zero_enclosed: Bool) -> F64 {
-  var length = 0.0
-  for index in Int(is_zero_enclosed)..ends.size by 2 { length += gap_before(ends, index) }
-
-  length
-}
-
-// Returns the end that comes after the widest stretch that isn't enclosed. A very narrow one may
-// only be there because rounding swapped two ends, and starting from it would make bridges.
-fn widest_gap(ends: [End], is_zero_enclosed: Bool) -> Int {
-  var widest = Int(is_zero_enclosed)
-  for index in widest..ends.size by 2 {
-    if gap_before(ends, index) > gap_before(ends, widest) { widest = index }
-  }
-
-  widest
-}
-
-fn gap_before(ends: [End], index: Int) -> F64 {
-  ends[index].mark - if index == 0 { ends[ends.size - 1].mark - lap } else { ends[index - 1].mark }
+  ends
 }
 
 // Returns the link that follows each piece. Exits and entries are paired as brackets are, so that
 // no piece has to be reversed. If the ring doesn't cross itself, each pair is side by side. If it
 // does, links may overlap, and cancel where they do.
-fn pair_up(ends: [End]) -> List<Link> {
-  var links = List<(Int, Link)>(), waiting = List<End>()
+fn pair_up(ends: [PieceEnd]) -> List<Link> {
+  var links = List<(Int, Link)>(), waiting = List<PieceEnd>()
   for end in ends {
     if waiting.last() is some(other) and other.is_exit != end.is_exit {
       (exit, entry) = if end.is_exit { (end, other) } else { (other, end) }
