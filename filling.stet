@@ -167,7 +167,7 @@ fn Projection.arcs_of(self, positions: [Position]) -> List<Arc> {
     Arc {
       from: places[index],
       to: places[next],
-      middle: @waypoint(positions[index], positions[next]),
+      equator: @equator_between(positions[index], positions[next]),
     }
   })
 }

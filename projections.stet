@@ -10,7 +10,6 @@ part proofs/filling, proofs/ranking, proofs/rating
 import math
 import ./areas/area as areas { times_in }
 import ./areas/closing { Closed, close_ring }
-import ./areas/enclosure { Arc }
 import ./areas/outline { Outline }
 import ./areas/world_box { is_world_box }
 import ./formulas/azimuthal { Orthographic, Stereographic }
@@ -18,11 +17,12 @@ import ./formulas/conic { Conic }
 import ./formulas/distortion as distortions
 import ./formulas/formula as formulas { Formula }
 import ./formulas/mercator { Mercator }
+import ./geometry/arc { Arc, are_opposite }
 import ./geometry/point as points
 import ./geometry/position as positions { degrees_east, from_vector, on_equator, to_vector }
 import ./geometry/vector { Vector }
 import ./lines/clip
-import ./lines/edge { are_opposite, draw_edge }
+import ./lines/edge { draw_edge }
 import ./lines/line as lines { Pen, originals_in, skips_no_position }
 
 pub type Position = positions.Position
@@ -212,7 +212,7 @@ pub fn Projection.project_line(
 
   // Every edge is handed on to be drawn, with the tolerance that was asked for.
   claim if succeeds { draw_edge.calls.size == max(positions.size - 1, 0) }
-  claim before draw_edge(_, _, _, _, _, used) { used == tolerance }
+  claim before draw_edge(_, _, _, used) { used == tolerance }
 
   // A line is refused only for its tolerance, or for an edge that could go any way.
   claim succeeds
@@ -246,7 +246,8 @@ pub fn Projection.project_line(
         fail :opposite_ends(index - 1)
       }
 
-      draw_edge(edit pen, @formula, from, @waypoint(previous, position), place, tolerance)
+      arc = Arc { from, to: place, equator: @equator_between(previous, position) }
+      draw_edge(edit pen, @formula, arc, tolerance)
     }
 
     if @formula.obstacle(place) is some(obstacle) {
@@ -262,7 +263,7 @@ pub fn Projection.project_line(
 // Where an edge crosses the equator, if it follows a meridian from near one pole to near the other.
 // Rounding sways the arc between such ends well before they count as opposite, so this takes in any
 // that are within a degree of it.
-fn Projection.waypoint(self, from: Position, to: Position) -> Vector? {
+fn Projection.equator_between(self, from: Position, to: Position) -> Vector? {
   if from.longitude != to.longitude or (from.latitude - to.latitude).abs() < 179.0 { return none }
   @place_of(on_equator(from))
 }

@@ -1,7 +1,7 @@
 // Joins the pieces of a ring along the edge of the map, so that they can be filled.
 
+import ../geometry/arc { Arc }
 import ./area { AreaVertex, times_in }
-import ./enclosure { Arc }
 import ./outline { Outline }
 import ./stretches { PieceEnd, Stretches }
 

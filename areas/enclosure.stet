@@ -5,6 +5,7 @@
 // each place as often as its winding says.
 
 import math { tau }
+import ../geometry/arc { Arc }
 import ../geometry/vector { Vector, north_pole, south_pole }
 
 // Two sides count as equal if they differ by less than this.
@@ -13,17 +14,14 @@ const tie = 1e-9
 // A ring that's at least this far inside a hemisphere, in radii, is nowhere near a tie.
 const hemisphere_margin = 1e-6
 
-// The shorter arc between two places. `middle` is only needed where they may be opposite.
-pub data Arc { from: Vector, to: Vector, middle: Vector? = none }
-
 // The area inside a ring, if the winding is even on the side that it doesn't enclose. It's negative
 // for a ring that runs clockwise.
 pub fn enclosed_area(ring: [Arc]) -> F64 {
   // The place opposite the apex has a winding of 0, and is on the larger side however often the
   // ring crosses itself.
-  if hemisphere_of(ring) is some(apex) { return ring.sum(arc => arc.area_from(apex)) }
+  if hemisphere_of(ring) is some(apex) { return ring.sum(arc => area_from(apex, arc)) }
 
-  left = ring.sum(arc => arc.parts_sum(area_to_north)).floor_mod(1.0)
+  left = ring.sum(arc => parts_sum(arc, area_to_north)).floor_mod(1.0)
   if left - (1.0 - left) < tie { left } else { left - 1.0 }
 }
 
@@ -38,16 +36,16 @@ fn hemisphere_of(ring: [Arc]) -> Vector? {
 
 // The area of the triangle that an arc makes with an apex, which is negative if the apex is on its
 // right. The arc has to keep clear of the place opposite the apex.
-pub fn Arc.area_from(self, apex: Vector) -> F64 {
-  @parts_sum((from, to) => triangle(apex, from, to))
+pub fn area_from(apex: Vector, arc: Arc) -> F64 {
+  parts_sum(arc, (from, to) => triangle(apex, from, to))
 }
 
 // Adds up a measure over parts that are at most 90 degrees long.
-fn Arc.parts_sum(self, measure: fn(Vector, Vector) -> F64) -> F64 {
-  if @from.dot(@to) >= 0.0 { return measure(@from, @to) }
+fn parts_sum(arc: Arc, measure: fn(Vector, Vector) -> F64) -> F64 {
+  if arc.from.dot(arc.to) >= 0.0 { return measure(arc.from, arc.to) }
 
-  middle = @middle else @from.halfway_to(@to)
-  measure(@from, middle) + measure(middle, @to)
+  split = arc.equator else arc.from.halfway_to(arc.to)
+  measure(arc.from, split) + measure(split, arc.to)
 }
 
 // The triangle that a short arc makes with the north pole, give or take whole globes. In the south

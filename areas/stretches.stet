@@ -4,9 +4,10 @@
 // stretches that are in turn enclosed and not, so the one thing to find out is which are which.
 
 import ../formulas/formula { Formula }
+import ../geometry/arc { Arc }
 import ../geometry/vector { Vector, north_pole }
-import ../lines/edge { edge_spans }
-import ./enclosure { Arc, enclosed_area }
+import ../lines/clip { spans_of }
+import ./enclosure { area_from, enclosed_area }
 import ./outline { lap }
 
 // A ring that leaves out less than this much of the edge, in marks, counts as enclosing all of it.
@@ -87,27 +88,21 @@ fn apex_of(formula: Formula) -> Vector {
 fn area_along(formula: Formula, arc: Arc) -> F64 {
   apex = apex_of(formula)
   var area = 0.0, reached = arc.from
-  for span in edge_spans(formula, arc.from, arc.middle, arc.to) {
+  for span in spans_of(formula, arc) {
     (from, to) = (span.start.place, span.end.place)
-    if span.start.cut is not none {
-      area += hidden_area(formula, Arc { ..arc, from: reached, to: from })
-    }
+    if span.start.cut is not none { area += hidden_area(formula, arc.part(reached, from)) }
 
-    area += Arc { from, to, middle: span.middle }.area_from(apex)
+    area += area_from(apex, arc.part(from, to))
     reached = to
   }
 
-  if formula.shows(arc.to) {
-    area
-  } else {
-    area + hidden_area(formula, Arc { ..arc, from: reached })
-  }
+  if formula.shows(arc.to) { area } else { area + hidden_area(formula, arc.part(reached, arc.to)) }
 }
 
 // The orthographic's hidden side is measured from its own middle. The other maps hide too little to
 // count.
 fn hidden_area(formula: Formula, arc: Arc) -> F64 {
-  if formula is :orthographic(map) { arc.area_from(map.center.times(-1.0)) } else { 0.0 }
+  if formula is :orthographic(map) { area_from(map.center.times(-1.0), arc) } else { 0.0 }
 }
 
 // What the edge adds on the way to a mark. A lap adds the whole globe, and on a map with a seam,

@@ -1,7 +1,7 @@
-// Finds the parts of an edge that a map can draw without a break. An edge is the shorter arc of the
-// great circle through two places. If they're opposite, it needs a third to say which way it goes.
+// Finds the parts of an edge that a map can draw without a break.
 
 import ../formulas/formula { Formula }
+import ../geometry/arc { Arc }
 import ../geometry/vector { Vector }
 
 // Halving an arc this often leaves less of it than a float can tell apart.
@@ -14,29 +14,22 @@ const rounding = 1e-15
 pub type Boundary = horizon | seam | singularity
 
 // An end of a span. If it isn't a cut, it's one of the edge's own ends.
-pub data End { place: Vector, cut: Boundary? = none }
+pub data SpanEnd { place: Vector, cut: Boundary? = none }
 
-// `middle` is only given where the ends may be too nearly opposite to work it out from.
-pub data Span { start: End, end: End, middle: Vector? = none }
+// `middle` is halfway between the ends. It's only given where they may be too nearly opposite to
+// work it out from.
+pub data Span { start: SpanEnd, end: SpanEnd, middle: Vector? = none }
 
-// Returns the spans in their order along an edge, whose ends mustn't be opposite.
-pub fn spans(formula: Formula, from: Vector, to: Vector) -> List<Span> {
-  claim if formula.shows(from) and not formula.shows(to) {
+// Returns the spans in their order along an edge.
+pub fn spans_of(formula: Formula, arc: Arc) -> List<Span> {
+  claim if formula.shows(arc.from) and not formula.shows(arc.to) {
     result.last() is some(span) and span.end.cut is not none
   }
 
-  visible = visible_spans(formula, from, to)
-  if formula.has_seam() { visible.flat_map(span => split_at_seam(span)) } else { visible }
-}
-
-// The same for an edge that follows a meridian through `equator`, whose ends may be opposite. Each
-// half is clipped as an edge of its own.
-pub fn meridian_spans(formula: Formula, from: Vector, equator: Vector, to: Vector) -> List<Span> {
-  claim if formula.shows(from) and not formula.shows(to) {
-    result.last() is some(span) and span.end.cut is not none
-  }
-
-  (before, after) = (spans(formula, from, equator), spans(formula, equator, to))
+  // A meridian's ends may be opposite, so each half is clipped as an edge of its own.
+  equator = arc.equator else return spans_between(formula, arc.from, arc.to)
+  before = spans_between(formula, arc.from, equator)
+  after = spans_between(formula, equator, arc.to)
   if not formula.shows(equator) { return before + after }
 
   // The equator isn't one of the line's vertices, so the two spans that meet there become one.
@@ -45,10 +38,20 @@ pub fn meridian_spans(formula: Formula, from: Vector, equator: Vector, to: Vecto
   before[..before.size - 1] + [Span { start, end, middle }] + after[1..]
 }
 
+// The two places mustn't be opposite.
+fn spans_between(formula: Formula, from: Vector, to: Vector) -> List<Span> {
+  claim if formula.shows(from) and not formula.shows(to) {
+    result.last() is some(span) and span.end.cut is not none
+  }
+
+  visible = visible_spans(formula, from, to)
+  if formula.has_seam() { visible.flat_map(span => split_at_seam(span)) } else { visible }
+}
+
 // What a map can't show is one circular cap, or two opposite ones. An edge is less than half of a
 // great circle, so if either of its ends is visible, it has at most one hidden stretch.
 fn visible_spans(formula: Formula, from: Vector, to: Vector) -> List<Span> {
-  (start, end) = (End { place: from }, End { place: to })
+  (start, end) = (SpanEnd { place: from }, SpanEnd { place: to })
   match (formula.shows(from), formula.shows(to)) {
     (true, false) => [Span { start, end: cut_between(formula, from, to) }]
     (false, true) => [Span { start: cut_between(formula, to, from), end }]
@@ -83,7 +86,7 @@ fn hidden_between(formula: Formula, from: Vector, to: Vector) -> Vector? {
 
 // Finds the last visible place on the way to a hidden one. It searches with the same test that
 // single positions get, so that the two can't disagree.
-fn cut_between(formula: Formula, visible: Vector, hidden: Vector) -> End {
+fn cut_between(formula: Formula, visible: Vector, hidden: Vector) -> SpanEnd {
   var inside = visible, outside = hidden
   for _ in 0..halvings {
     middle = inside.halfway_to(outside)
@@ -94,7 +97,7 @@ fn cut_between(formula: Formula, visible: Vector, hidden: Vector) -> End {
   if inside.y.abs() < rounding { inside.y = 0.0.copysign(visible.y) }
 
   cut: Boundary = if formula.obstacle(outside) == :hidden_side { :horizon } else { :singularity }
-  End { place: inside, cut }
+  SpanEnd { place: inside, cut }
 }
 
 // The seam is the half of the plane y = 0 where x is negative.
@@ -117,6 +120,6 @@ fn split_at_seam(span: Span) -> List<Span> {
 // This is 1 east of the middle meridian, and -1 west of it.
 fn side(place: Vector) -> F64 { 1.0.copysign(place.y) }
 
-fn seam_end(crossing: Vector, sign: F64) -> End {
-  End { place: Vector { ..crossing, y: 0.0.copysign(sign) }, cut: :seam }
+fn seam_end(crossing: Vector, sign: F64) -> SpanEnd {
+  SpanEnd { place: Vector { ..crossing, y: 0.0.copysign(sign) }, cut: :seam }
 }

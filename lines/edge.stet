@@ -1,49 +1,23 @@
 // Draws what lies between two of a line's own vertices.
 
 import ../formulas/formula { Formula }
-import ../geometry/vector { Vector }
+import ../geometry/arc { Arc }
 import ./bend { Sample, draw_bends }
-import ./clip { Span }
+import ./clip { Span, spans_of }
 import ./line { Pen, Vertex }
 
 // A span that's shorter than this on the map is a vertex that was on the boundary already.
 const negligible_length = 1e-12
 
-// Two places count as opposite if they're within this many degrees of it. Any closer, rounding
-// would decide which way the edge between them goes.
-const opposite_slack = 1e-6
-
-pub fn are_opposite(from: Vector, to: Vector) -> Bool {
-  from.plus(to).length() < opposite_slack.to_radians()
-}
-
-// Draws everything but the edge's own two ends. They can only be opposite if the edge follows a
-// meridian, and `waypoint` says where that crosses the equator.
-pub fn draw_edge(
-  edit pen: Pen,
-  formula: Formula,
-  from: Vector,
-  waypoint: Vector?,
-  to: Vector,
-  tolerance: F64,
-) {
+// Draws everything but the edge's own two ends.
+pub fn draw_edge(edit pen: Pen, formula: Formula, arc: Arc, tolerance: F64) {
   claim identical(pen.originals(), (old pen).originals())
   claim pen.last_joined() is none or pen.last_joined() == (old pen).last_joined()
 
   // The pen is lifted on the way to a hidden place.
-  claim if formula.shows(from) and not formula.shows(to) { pen.last_joined() is none }
+  claim if formula.shows(arc.from) and not formula.shows(arc.to) { pen.last_joined() is none }
 
-  for span in edge_spans(formula, from, waypoint, to) {
-    draw_span(edit pen, formula, span, tolerance)
-  }
-}
-
-// The parts of an edge that `draw_edge` draws.
-pub fn edge_spans(formula: Formula, from: Vector, waypoint: Vector?, to: Vector) -> List<Span> {
-  match waypoint {
-    some(equator) => clip.meridian_spans(formula, from, equator, to)
-    none => clip.spans(formula, from, to)
-  }
+  for span in spans_of(formula, arc) { draw_span(edit pen, formula, span, tolerance) }
 }
 
 fn draw_span(edit pen: Pen, formula: Formula, span: Span, tolerance: F64) {
