@@ -2,8 +2,8 @@
 
 import math { pi }
 import projections { AreaOmission, AreaVertex, Kind, Obstacle, Position, Projection, Side }
-import ./filling { fills, measure, ring_of, sketch }
-import ./tracing { halfway }
+import ./helpers/area_readers { fills, measure, ring_of, sketch }
+import ./helpers/plain_geometry { halfway }
 
 const triangle = [(0.0, 0.0), (60.0, 0.0), (0.0, 60.0)]
 const polar_square = [(-135.0, -70.0), (-45.0, -70.0), (45.0, -70.0), (135.0, -70.0)]

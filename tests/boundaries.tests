@@ -3,10 +3,8 @@
 
 import projections { Kind, Point, Position, Projection, Vertex }
 import random
-import ./globe {
-  any_position, any_projection, awkward_position, between, degrees_between, gap, travel,
-}
-import ./tracing { halfway }
+import ./helpers/generators { any_position, any_projection, awkward_position, between }
+import ./helpers/plain_geometry { degrees_between, gap, halfway, travel }
 
 const origin = Point { x: 0.0, y: 0.0 }
 

@@ -1,7 +1,6 @@
 import math { pi }
 import projections { Kind, Line, Omission, Point, Position, Projection, Vertex }
-import ./globe { gap }
-import ./tracing { is_within }
+import ./helpers/plain_geometry { gap, is_within }
 
 fn draw(kind: Kind, coordinates: [(F64, F64)]) -> Line {
   positions = coordinates.map(((longitude, latitude)) => Position(longitude, latitude))

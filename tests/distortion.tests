@@ -1,6 +1,7 @@
 import projections { Kind, Position, Projection }
 import random
-import ./globe { any_position, any_projection, travel }
+import ./helpers/generators { any_position, any_projection }
+import ./helpers/plain_geometry { travel }
 
 test "the conic's distortion matches the textbook's formulas" {
   map = Projection.conic(Position(-96.0, 23.0), 29.5, 45.5)

@@ -4,12 +4,10 @@ import projections {
   Area, AreaOmission, AreaSource, AreaVertex, Kind, Point, Position, Projection, Side,
 }
 import random
-import ./enclosing { Model, model_of }
-import ./filling { is_filled, ring_of }
-import ./globe {
-  any_position, any_stretched_projection, awkward_position, between, degrees_between, gap, travel,
-}
-import ./tracing { Polylines, halfway, is_within }
+import ./helpers/area_readers { is_filled, ring_of }
+import ./helpers/enclosure_model { Model, model_of }
+import ./helpers/generators { any_position, any_stretched_projection, awkward_position, between }
+import ./helpers/plain_geometry { Polylines, degrees_between, gap, halfway, is_within, travel }
 
 test "a point is filled exactly when its place is in the area" (seed: u32) {
   set_time_limit(120s)

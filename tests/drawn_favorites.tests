@@ -2,7 +2,8 @@
 
 import projections { Favorite, Goal, Kind, Position, Projection, Rating, rank, rank_among }
 import random
-import ./globe { any_position, any_projection, between, travel }
+import ./helpers/generators { any_position, any_projection, between }
+import ./helpers/plain_geometry { travel }
 
 // The places are often close together, so that most maps show them all. The candidates often share
 // a latitude, so that many tie, and one may be there twice.

@@ -3,7 +3,7 @@
 import projections {
   BadMargin, Favorite, Goal, Kind, Position, Projection, Rating, rank, rank_among,
 }
-import ./filling { ring_of }
+import ./helpers/area_readers { ring_of }
 
 fn indonesia() -> List<Position> {
   ring_of([(95.0, 5.0), (107.0, -6.0), (119.0, -5.0), (141.0, -3.0)])

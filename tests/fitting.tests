@@ -1,7 +1,8 @@
 import projections { Goal, Kind, NoPlaces, Position, Projection, rank }
 import random
-import ./filling { ring_of }
-import ./globe { Xyz, any_position, between, degrees_between, mix, position_at, travel, xyz }
+import ./helpers/area_readers { ring_of }
+import ./helpers/generators { any_position, between }
+import ./helpers/plain_geometry { Xyz, degrees_between, mix, position_at, travel, xyz }
 
 fn ring(center: Position, radius: F64) -> List<Position> {
   List.filled_by(12, i => travel(center, F64(i) * 30.0, radius))

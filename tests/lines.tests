@@ -1,9 +1,8 @@
 import projections { Kind, Line, Omission, Point, Position, Projection, Source, Vertex }
 import random
-import ./globe {
-  any_projection, any_stretched_projection, awkward_position, between, degrees_between, travel,
-}
-import ./tracing { Polylines, halfway, is_within, trace_edge }
+import ./helpers/generators { any_projection, any_stretched_projection, awkward_position, between }
+import ./helpers/line_model { trace_edge }
+import ./helpers/plain_geometry { Polylines, degrees_between, halfway, is_within, travel }
 
 test "an edge that's drawn straight gets no new vertices" {
   center = Position(0.0, 0.0)

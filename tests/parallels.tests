@@ -1,6 +1,6 @@
 import projections { Kind, Position, Projection, rank, rank_among }
 import random
-import ./globe { any_position, any_projection, awkward_position }
+import ./helpers/generators { any_position, any_projection, awkward_position }
 
 test "a conic has the parallels that it was given, in that order" {
   (first, second) = each((45.5, 29.5), (29.5, 45.5), (0.1, -89.999))

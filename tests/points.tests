@@ -1,6 +1,7 @@
 import projections { Kind, Obstacle, Point, Position, Projection }
 import random
-import ./globe { any_projection, awkward_position, between, degrees_between, gap, travel }
+import ./helpers/generators { any_projection, awkward_position, between }
+import ./helpers/plain_geometry { degrees_between, gap, travel }
 
 // These are worked examples from Snyder's "Map Projections: A Working Manual", appendix A.
 test "Mercator matches Snyder's example" {

@@ -1,6 +1,6 @@
 import projections { Goal, Kind, Omission, Position, Projection, Rating, rank, rank_among }
 import random
-import ./globe { any_position, any_projection }
+import ./helpers/generators { any_position, any_projection }
 
 fn kinds(ratings: [Rating]) -> List<Kind> { ratings.map(rating => rating.projection.kind) }
 

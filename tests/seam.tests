@@ -2,8 +2,8 @@
 
 import projections { Kind, Position, Projection }
 import random
-import ./filling { fills, ring_of, sketch }
-import ./globe { any_position, between }
+import ./helpers/area_readers { fills, ring_of, sketch }
+import ./helpers/generators { any_position, between }
 
 test "longitude 360 is on the east edge of a map that's centered on 180, and 0 is on the west" {
   map = Projection(:mercator, Position(180.0, 0.0))

@@ -3,7 +3,8 @@
 
 import projections { Favorite, Kind, Point, Position, Projection }
 import random
-import ./globe { any_projection, between, gap, travel }
+import ./helpers/generators { any_projection, between }
+import ./helpers/plain_geometry { gap, travel }
 
 test "the public constants have their stated values" {
   expect projections.round_trip_tolerance == 0.00001

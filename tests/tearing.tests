@@ -3,7 +3,7 @@
 import projections { Favorite, Goal, Kind, Position, Projection, Rating, rank_among }
 import random
 import ./drawn_favorites { any_contest, any_margin }
-import ./filling { ring_of }
+import ./helpers/area_readers { ring_of }
 
 fn fiji() -> List<Position> {
   ring_of([(177.0, -17.0), (178.5, -18.0), (-179.0, -16.5), (-178.5, -19.0)])

@@ -1,4 +1,4 @@
-// Helpers for the tests of areas, which read a result as a program that fills it would.
+// Reads a projected area as a program that fills it would.
 
 import projections { Area, AreaVertex, Point, Position, Projection }
 

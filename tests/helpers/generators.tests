@@ -1,9 +1,8 @@
-// Helpers for the other tests: awkward places, and plain spherical geometry that shares no code
-// with the package.
+// Generates the positions and maps that all kinds of tests use. They lean toward awkward ones.
 
-import math { pi }
-import projections { Kind, Point, Position, Projection }
+import projections { Kind, Position, Projection }
 import random
+import ./plain_geometry { travel }
 
 // The angles at which formulas have special cases.
 const special_longitudes = [0.0, 90.0, -90.0, 180.0, -180.0, 30.0, -150.0, 10.1, -169.9]
@@ -67,42 +66,3 @@ pub fn any_stretched_projection(edit rng: random.Rng, kind: Kind) -> Projection 
   north = 90.0 - 10.0.pow(between(edit rng, -2.99, -1.0))
   Projection.conic(map.center, south, north)
 }
-
-pub type Xyz = [F64; 3]
-
-pub fn xyz(position: Position) -> Xyz {
-  (lambda, phi) = (position.longitude.to_radians(), position.latitude.to_radians())
-  [phi.cos() * lambda.cos(), phi.cos() * lambda.sin(), phi.sin()]
-}
-
-pub fn position_at(v: Xyz) -> Position {
-  Position(v[1].atan2(v[0]) / pi * 180.0, v[2].atan2(v[0].hypot(v[1])) / pi * 180.0)
-}
-
-pub fn mix(a: Xyz, a_weight: F64, b: Xyz, b_weight: F64) -> Xyz {
-  [
-    a[0] * a_weight + b[0] * b_weight,
-    a[1] * a_weight + b[1] * b_weight,
-    a[2] * a_weight + b[2] * b_weight,
-  ]
-}
-
-// Where a great circle leads, given its bearing and its length in degrees.
-pub fn travel(start: Position, bearing: F64, degrees: F64) -> Position {
-  (lambda, phi) = (start.longitude.to_radians(), start.latitude.to_radians())
-  east = [-lambda.sin(), lambda.cos(), 0.0]
-  north = [-phi.sin() * lambda.cos(), -phi.sin() * lambda.sin(), phi.cos()]
-  heading = mix(north, bearing.to_radians().cos(), east, bearing.to_radians().sin())
-  position_at(mix(xyz(start), degrees.to_radians().cos(), heading, degrees.to_radians().sin()))
-}
-
-// Vincenty's formula for the sphere.
-pub fn degrees_between(a: Position, b: Position) -> F64 {
-  (phi_a, phi_b) = (a.latitude.to_radians(), b.latitude.to_radians())
-  turn = (b.longitude - a.longitude).to_radians()
-  north = phi_a.cos() * phi_b.sin() - phi_a.sin() * phi_b.cos() * turn.cos()
-  up = phi_a.sin() * phi_b.sin() + phi_a.cos() * phi_b.cos() * turn.cos()
-  (phi_b.cos() * turn.sin()).hypot(north).atan2(up).to_degrees()
-}
-
-pub fn gap(a: Point, b: Point) -> F64 { (a.x - b.x).hypot(a.y - b.y) }

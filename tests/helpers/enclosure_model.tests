@@ -3,7 +3,7 @@
 
 import math { pi }
 import projections { Position }
-import ./globe { Xyz, mix, xyz }
+import ./plain_geometry { Xyz, mix, xyz }
 
 const sample_count = 200
 

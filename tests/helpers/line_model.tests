@@ -2,9 +2,7 @@
 // nothing of horizons, seams or singularities.
 
 import projections { Point, Position, Projection }
-import ./globe { degrees_between, gap, mix, position_at, xyz }
-
-pub type Polylines = List<List<Point>>
+import ./plain_geometry { Polylines, degrees_between, gap, halfway, mix, position_at, xyz }
 
 data Edge { map: Projection, from: Position, to: Position, accuracy: F64 }
 
@@ -44,25 +42,4 @@ fn Edge.walk(self, edit runs: Polylines, low: F64, high: F64) {
 
   if not is_even { runs.push([]) }
   if end is some(point) { runs[runs.size - 1].push(point) }
-}
-
-pub fn halfway(a: Point, b: Point) -> Point { Point { x: (a.x + b.x) / 2.0, y: (a.y + b.y) / 2.0 } }
-
-pub fn is_within(polylines: Polylines, point: Point, distance: F64) -> Bool {
-  for points in polylines {
-    for i, b in points {
-      if gap(nearest_on_segment(points[max(i - 1, 0)], b, point), point) <= distance { return true }
-    }
-  }
-
-  false
-}
-
-fn nearest_on_segment(a: Point, b: Point, point: Point) -> Point {
-  (dx, dy) = (b.x - a.x, b.y - a.y)
-  along = (point.x - a.x) * dx + (point.y - a.y) * dy
-  if along <= 0.0 { return a }
-
-  share = min(along / (dx * dx + dy * dy), 1.0)
-  Point { x: a.x + share * dx, y: a.y + share * dy }
 }
