@@ -1,10 +1,10 @@
 import math { pi }
 import projections { Kind, Line, Omission, Point, Position, Projection, Vertex }
+import ./helpers/known_places { positions_of }
 import ./helpers/plain_geometry { gap, is_within }
 
 fn draw(kind: Kind, coordinates: [(F64, F64)]) -> Line {
-  positions = coordinates.map(((longitude, latitude)) => Position(longitude, latitude))
-  Projection(kind, Position(0.0, 0.0)).project_line(positions)
+  Projection(kind, Position(0.0, 0.0)).project_line(positions_of(coordinates))
 }
 
 // Lists each piece's vertices, apart from its bends, as in "0 seam | seam 1".

@@ -4,9 +4,10 @@ import projections {
   Area, AreaOmission, AreaSource, AreaVertex, Kind, Point, Position, Projection, Side,
 }
 import random
-import ./helpers/area_readers { is_filled, ring_of }
+import ./helpers/area_readers { is_filled }
 import ./helpers/enclosure_model { Model, model_of }
 import ./helpers/generators { any_position, any_stretched_projection, awkward_position, between }
+import ./helpers/known_places { positions_of }
 import ./helpers/plain_geometry { Polylines, degrees_between, gap, halfway, is_within, travel }
 
 test "a point is filled exactly when its place is in the area" (seed: u32) {
@@ -199,7 +200,7 @@ fn any_ring_around_the_edge(edit rng: random.Rng, map: Projection) -> List<Posit
     :orthographic => {
       circle(map.center, bearing, 90.0 - near) + circle(map.center, bearing, 90.0 + far).reversed()
     }
-    :mercator | :conic => ring_of([
+    :mercator | :conic => positions_of([
       (middle + 180.0 - near, 0.0),
       (middle, 90.0 - far),
       (middle - 180.0 + near, 0.0),
@@ -277,7 +278,7 @@ fn on_grid(edit rng: random.Rng) -> Position {
 
 // It starts anywhere and runs either way, and may have repeats and other positions on its sides.
 fn any_world_box(edit rng: random.Rng) -> List<Position> {
-  corners = ring_of([(-180.0, -90.0), (180.0, -90.0), (180.0, 90.0), (-180.0, 90.0)])
+  corners = positions_of([(-180.0, -90.0), (180.0, -90.0), (180.0, 90.0), (-180.0, 90.0)])
   var ring = List<Position>()
   for side, corner in corners {
     ring.push(corner)

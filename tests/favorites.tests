@@ -3,15 +3,7 @@
 import projections {
   BadMargin, Favorite, Goal, Kind, Position, Projection, Rating, rank, rank_among,
 }
-import ./helpers/area_readers { ring_of }
-
-fn indonesia() -> List<Position> {
-  ring_of([(95.0, 5.0), (107.0, -6.0), (119.0, -5.0), (141.0, -3.0)])
-}
-
-fn channel() -> List<Position> {
-  ring_of([(-5.0, 50.0), (1.5, 51.0), (-1.5, 49.5), (0.0, 49.5)])
-}
+import ./helpers/known_places { channel, indonesia, positions_of }
 
 fn kinds(ratings: [Rating]) -> List<Kind> { ratings.map(rating => rating.projection.kind) }
 
@@ -99,7 +91,7 @@ test "a margin that's negative or isn't finite is refused" {
 }
 
 test "a favorite doesn't win by hiding a place, but passes those that hide as many" {
-  places = ring_of([(0.0, -90.0), (0.0, -70.0), (120.0, -65.0), (-120.0, -75.0)])
+  places = positions_of([(0.0, -90.0), (0.0, -70.0), (120.0, -65.0), (-120.0, -75.0)])
   expect kinds(rank(places))[2..] == [:conic, :mercator]
 
   ranked = rank(places, favorite: Favorite(:mercator, 1.0))

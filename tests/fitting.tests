@@ -1,7 +1,7 @@
 import projections { Goal, Kind, NoPlaces, Position, Projection, rank }
 import random
-import ./helpers/area_readers { ring_of }
 import ./helpers/generators { any_position, between }
+import ./helpers/known_places { channel, indonesia, positions_of }
 import ./helpers/plain_geometry { Xyz, degrees_between, mix, position_at, travel, xyz }
 
 fn ring(center: Position, radius: F64) -> List<Position> {
@@ -59,7 +59,8 @@ test "a map of the United States is centered on them" {
 }
 
 test "for five Pacific ports, the fitted Mercator beats the conic" {
-  ports = ring_of([(139.7, 35.7), (-122.4, 37.8), (151.2, -33.9), (-71.6, -33.0), (174.8, -36.8)])
+  ports =
+    positions_of([(139.7, 35.7), (-122.4, 37.8), (151.2, -33.9), (-71.6, -33.0), (174.8, -36.8)])
   ranked = rank(ports)
   expect ranked[..2].map(rating => rating.projection.kind) == [:mercator, :conic]
   expect ranked[..2].filter_map(rating => rating.errors?.overall) == [0.022047340, 0.111024050]
@@ -69,18 +70,16 @@ test "for five Pacific ports, the fitted Mercator beats the conic" {
 }
 
 test "places that balance about the equator get the northern Mercator" {
-  best = rank(ring_of([(0.0, 60.0), (10.0, 60.0), (0.0, -60.0), (10.0, -60.0)]))[0]
+  best = rank(positions_of([(0.0, 60.0), (10.0, 60.0), (0.0, -60.0), (10.0, -60.0)]))[0]
   expect best.projection.kind == :mercator and best.errors?.overall == 0.0
   expect degrees_between(best.projection.center, Position(5.0, 60.0)) < 1e-12
 }
 
 test "a fitted Mercator has the best latitude for the places that it shows" {
-  indonesia = ring_of([(95.0, 5.0), (107.0, -6.0), (119.0, -5.0), (141.0, -3.0)])
-  channel = ring_of([(-5.0, 50.0), (1.5, 51.0), (-1.5, 49.5), (0.0, 49.5)])
-  arctic = ring_of([(0.0, 90.0), (10.0, 80.0), (20.0, 78.0)])
+  arctic = positions_of([(0.0, 90.0), (10.0, 80.0), (20.0, 78.0)])
   (places, index, latitude, omitted, error) = each(
-    (indonesia, 0, -4.873881, 0, 0.001469614),
-    (channel, 3, 50.006693, 0, 0.012852868),
+    (indonesia(), 0, -4.873881, 0, 0.001469614),
+    (channel(), 3, 50.006693, 0, 0.012852868),
     (arctic, 3, 79.046680, 1, 0.090041071),
   )
 
@@ -91,7 +90,7 @@ test "a fitted Mercator has the best latitude for the places that it shows" {
 }
 
 test "a place that Mercator omits still has a say in its side of the equator" {
-  map = Projection.fitted(:mercator, ring_of([(0.0, -90.0), (10.0, 20.0)]))
+  map = Projection.fitted(:mercator, positions_of([(0.0, -90.0), (10.0, 20.0)]))
   expect map.center.latitude.is_near(-20.0, 1e-12)
 }
 

@@ -1,6 +1,7 @@
 import projections { Kind, Line, Omission, Point, Position, Projection, Source, Vertex }
 import random
 import ./helpers/generators { any_projection, any_stretched_projection, awkward_position, between }
+import ./helpers/known_places { positions_of }
 import ./helpers/line_model { trace_edge }
 import ./helpers/plain_geometry { Polylines, degrees_between, halfway, is_within, travel }
 
@@ -139,8 +140,7 @@ test "every edge of a route meets the tolerance that was asked for" {
     (-58.4, -34.6),
     (-74.0, 40.7),
   ]
-  positions = route.map(((longitude, latitude)) => Position(longitude, latitude))
-  check_line(map, positions, each(1e-4, 1e-2))
+  check_line(map, positions_of(route), each(1e-4, 1e-2))
 }
 
 // With this, what the model shows of single edges holds for whole lines.

@@ -2,8 +2,9 @@
 
 import projections { Kind, Position, Projection }
 import random
-import ./helpers/area_readers { fills, ring_of, sketch }
+import ./helpers/area_readers { fills, sketch }
 import ./helpers/generators { any_position, between }
+import ./helpers/known_places { positions_of }
 
 test "longitude 360 is on the east edge of a map that's centered on 180, and 0 is on the west" {
   map = Projection(:mercator, Position(180.0, 0.0))
@@ -16,10 +17,11 @@ test "longitude 360 is on the east edge of a map that's centered on 180, and 0 i
 
 test "a line or a ring that reaches 360 from the west isn't cut" {
   map = Projection(each(Kind.mercator, Kind.conic), Position(180.0, 0.0))
-  line = map.project_line(ring_of([(350.0, 10.0), (360.0, 10.0)]))
+  line = map.project_line(positions_of([(350.0, 10.0), (360.0, 10.0)]))
   expect line.pieces.size == 1 and not line.pieces[0].any(vertex => vertex.source is :cut(_))
 
-  area = map.project_area([ring_of([(350.0, 0.0), (360.0, 0.0), (360.0, 10.0), (350.0, 10.0)])])
+  area =
+    map.project_area([positions_of([(350.0, 0.0), (360.0, 0.0), (360.0, 10.0), (350.0, 10.0)])])
   expect sketch(area) == "0.0 0.1 0.2 0.3"
   expect fills(map, area, [(355.0, 5.0), (5.0, 5.0)]) == [true, false]
 }
@@ -44,7 +46,7 @@ test "longitudes are still compared after wrapping" {
   expect Position(0.0, 10.0) != Position(0.0, 11.0)
 
   map = Projection(each(Kind.all), Position(180.0, 0.0))
-  expect map.project_line(ring_of([(0.0, -90.0), (360.0, 90.0)])) succeeds
+  expect map.project_line(positions_of([(0.0, -90.0), (360.0, 90.0)])) succeeds
 }
 
 // The center's longitude may be up to two turns out of range. It's a whole number of eighths, so
@@ -80,7 +82,7 @@ test "a cell whose side is on the seam is drawn whole, on its own half of the ma
   side = each(1.0, -1.0)
   (inner, seam) = (middle + side * between(edit rng, 1.0, 179.0), middle + side * 180.0)
   (south, north) = ([-90.0, -40.0][rng.below(2)], [90.0, 70.0][rng.below(2)])
-  cell = ring_of([(inner, south), (seam, south), (seam, north), (inner, north)])
+  cell = positions_of([(inner, south), (seam, south), (seam, north), (inner, north)])
 
   for piece in map.project_line(cell + [cell[0]]).pieces {
     expect piece.all(vertex => vertex.point.x * side > 0.0 and vertex.source != :cut(:seam))

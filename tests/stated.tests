@@ -4,6 +4,7 @@
 import projections { Favorite, Kind, Point, Position, Projection }
 import random
 import ./helpers/generators { any_projection, between }
+import ./helpers/known_places { channel }
 import ./helpers/plain_geometry { gap, travel }
 
 test "the public constants have their stated values" {
@@ -121,8 +122,7 @@ test "the README's example gives what its comments say" {
   expect area.rings.size == 1 and area.omitted.size == 1
   expect projections.rank([lisbon, helsinki, tokyo])[0].projection.kind == :conic
 
-  channel = [Position(-5.0, 50.0), Position(1.5, 51.0), Position(-1.5, 49.5), Position(0.0, 49.5)]
-  chart = projections.rank(channel, favorite: Favorite(:mercator, 0.02))[0]
+  chart = projections.rank(channel(), favorite: Favorite(:mercator, 0.02))[0]
   expect chart.projection.kind == :mercator
-  expect projections.rank(channel)[0].projection.kind == :conic
+  expect projections.rank(channel())[0].projection.kind == :conic
 }

@@ -3,11 +3,7 @@
 import projections { Favorite, Goal, Kind, Position, Projection, Rating, rank_among }
 import random
 import ./drawn_favorites { any_contest, any_margin }
-import ./helpers/area_readers { ring_of }
-
-fn fiji() -> List<Position> {
-  ring_of([(177.0, -17.0), (178.5, -18.0), (-179.0, -16.5), (-178.5, -19.0)])
-}
+import ./helpers/known_places { fiji, positions_of }
 
 fn names(ratings: [Rating]) -> List<Text> {
   ratings.map(rating => "{rating.projection.kind.name} {rating.projection.center.longitude}")
@@ -50,7 +46,7 @@ test "a map that tears the places still ranks above one that omits some" {
 }
 
 fn tears(kind: Kind, coordinates: [(F64, F64)], middle: F64 = 0.0) -> Bool {
-  Projection(kind, Position(middle, 0.0)).rate(ring_of(coordinates)).tears
+  Projection(kind, Position(middle, 0.0)).rate(positions_of(coordinates)).tears
 }
 
 test "a map tears its places at a gap of over 180 degrees between those that it shows" {

@@ -1,10 +1,7 @@
 // Reads a projected area as a program that fills it would.
 
-import projections { Area, AreaVertex, Point, Position, Projection }
-
-pub fn ring_of(coordinates: [(F64, F64)]) -> List<Position> {
-  coordinates.map(((longitude, latitude)) => Position(longitude, latitude))
-}
+import projections { Area, AreaVertex, Point, Projection }
+import ./known_places { positions_of }
 
 // The even-odd rule, by a ray that runs east from the point.
 pub fn is_filled(area: Area, point: Point) -> Bool {
@@ -26,7 +23,7 @@ pub fn is_filled(area: Area, point: Point) -> Bool {
 
 // Says for each place whether the point that it projects to is filled.
 pub fn fills(map: Projection, area: Area, places: [(F64, F64)]) -> List<Bool> {
-  ring_of(places).map(place => is_filled(area, map.project(place)))
+  positions_of(places).map(place => is_filled(area, map.project(place)))
 }
 
 // The size of a ring that doesn't cross itself, in square radii.
