@@ -1,13 +1,8 @@
 // Rankings with a favorite, whose results are known.
 
-import projections {
-  BadMargin, Favorite, Goal, Kind, Position, Projection, Rating, rank, rank_among,
-}
+import projections { BadMargin, Favorite, Goal, Kind, Position, Projection, rank, rank_among }
 import ./helpers/known_places { channel, indonesia, positions_of }
-
-fn kinds(ratings: [Rating]) -> List<Kind> { ratings.map(rating => rating.projection.kind) }
-
-fn centers(ratings: [Rating]) -> List<Position> { ratings.map(rating => rating.projection.center) }
+import ./helpers/rating_readers { centers, kinds }
 
 test "a favorite that's within the margin comes first, and keeps its error" {
   plain = rank(indonesia())

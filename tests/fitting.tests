@@ -1,8 +1,9 @@
 import projections { Goal, Kind, NoPlaces, Position, Projection, rank }
 import random
-import ./helpers/generators { any_position, between }
+import ./helpers/generators { any_places, any_position, between }
 import ./helpers/known_places { channel, indonesia, positions_of }
 import ./helpers/plain_geometry { Xyz, degrees_between, mix, position_at, travel, xyz }
+import ./helpers/rating_readers { kinds }
 
 fn ring(center: Position, radius: F64) -> List<Position> {
   List.filled_by(12, i => travel(center, F64(i) * 30.0, radius))
@@ -34,8 +35,7 @@ test "a fitted map doesn't win by leaving out the pole" {
   expect rank(antarctica, each(Goal.all)).map(rating => rating.omitted.size) == [0, 0, 1, 1]
 
   ranked = rank(antarctica)
-  expect ranked.map(rating => rating.projection.kind)
-    == [:stereographic, :orthographic, :conic, :mercator]
+  expect kinds(ranked) == [:stereographic, :orthographic, :conic, :mercator]
 
   // The conic is behind both azimuthals, though its error is the lowest.
   expect ranked.find_min_by(rating => rating.errors?.overall else F64.infinity()) == 2
@@ -62,7 +62,7 @@ test "for five Pacific ports, the fitted Mercator beats the conic" {
   ports =
     positions_of([(139.7, 35.7), (-122.4, 37.8), (151.2, -33.9), (-71.6, -33.0), (174.8, -36.8)])
   ranked = rank(ports)
-  expect ranked[..2].map(rating => rating.projection.kind) == [:mercator, :conic]
+  expect kinds(ranked[..2]) == [:mercator, :conic]
   expect ranked[..2].filter_map(rating => rating.errors?.overall) == [0.022047340, 0.111024050]
 
   center = ranked[0].projection.center
@@ -96,7 +96,7 @@ test "a place that Mercator omits still has a say in its side of the equator" {
 
 test "no Mercator has a lower overall error than the fitted one" (seed: u32) {
   var rng = random.new(seed)
-  places = List.filled_by(1 + rng.below(8), _ => any_position(edit rng))
+  places = any_places(edit rng, 1 + rng.below(8))
   fitted = Projection.fitted(:mercator, places)
   error = fitted.rate(places).errors?.overall else return
 
@@ -110,8 +110,8 @@ test "no Mercator has a lower overall error than the fitted one" (seed: u32) {
 }
 
 test "a fitted map is the one that the rules of thumb give" (seed: u32) {
-  var rng = random.new(seed), places = List<Position>(), sum: Xyz = [0.0, 0.0, 0.0]
-  for _ in 0..=rng.below(8) { places.push(any_position(edit rng)) }
+  var rng = random.new(seed), sum: Xyz = [0.0, 0.0, 0.0]
+  places = any_places(edit rng, 1 + rng.below(8))
   for place in places { sum = mix(sum, 1.0, xyz(place), 1.0) }
 
   // Near the axis, rounding has a say in the longitude. Other tests have such places.
@@ -204,10 +204,8 @@ test "places that balance each other are centered on the first" {
 test "there's no ranking for no places" { expect rank([]) fails NoPlaces {} }
 
 test "any places get one projection of each kind, and no error is NaN" (seed: u32, goal: Goal) {
-  var rng = random.new(seed), places = List<Position>()
-  for _ in 0..=rng.below(5) { places.push(any_position(edit rng)) }
-
-  ranked = rank(places, goal)
+  var rng = random.new(seed)
+  ranked = rank(any_places(edit rng, 1 + rng.below(5)), goal)
   expect Kind.all.all(kind => ranked.count(rating => rating.projection.kind == kind) == 1)
   for errors in ranked.filter_map(rating => rating.errors) {
     expect errors.overall >= 0.0 and errors.area >= 0.0 and errors.angle_degrees >= 0.0

@@ -1,6 +1,6 @@
 import projections { Kind, Position, Projection, rank, rank_among }
 import random
-import ./helpers/generators { any_position, any_projection, awkward_position }
+import ./helpers/generators { any_places, any_projection, awkward_position }
 
 test "a conic has the parallels that it was given, in that order" {
   (first, second) = each((45.5, 29.5), (29.5, 45.5), (0.1, -89.999))
@@ -36,7 +36,7 @@ test "the parallels say which of two conics with one center won" {
 
 test "a conic that's made again from what was read gives the same coordinates" (seed: u32) {
   var rng = random.new(seed)
-  places = List.filled_by(1 + rng.below(4), _ => any_position(edit rng))
+  places = any_places(edit rng, 1 + rng.below(4))
   for map in [any_projection(edit rng, :conic), Projection.fitted(:conic, places)] {
     check_remade(map, List.filled_by(20, _ => awkward_position(edit rng, map.center)))
   }

@@ -1,8 +1,11 @@
-import projections { Goal, Kind, Omission, Position, Projection, Rating, rank, rank_among }
+import projections { Goal, Kind, Omission, Position, Projection, rank, rank_among }
 import random
-import ./helpers/generators { any_position, any_projection }
-
-fn kinds(ratings: [Rating]) -> List<Kind> { ratings.map(rating => rating.projection.kind) }
+import ./helpers/generators { any_places, any_position }
+import ./helpers/ranking_checks { check_removing_each }
+import ./helpers/ranking_generators {
+  any_candidates, any_of_each_kind, any_on_one_parallel, any_perfect_at,
+}
+import ./helpers/rating_readers { kinds }
 
 fn all_centered_on(center: Position) -> List<Projection> {
   Kind.all.map(kind => Projection(kind, center))
@@ -57,19 +60,8 @@ test "each map is rated on all the places that it shows, whatever its rivals sho
 
 test "adding or removing a candidate never reorders the others" (seed: u32, goal: Goal) {
   var rng = random.new(seed)
-  places = List.filled_by(rng.below(5), _ => any_position(edit rng))
-  candidates = List.filled_by(8, _ => any_projection(edit rng, Kind.all[rng.below(4)]))
-
-  ranked = rank_among(candidates, places, goal).map(rating => identity(rating.projection))
-  for removed in candidates.map(map => identity(map)) {
-    others = candidates.filter(map => identity(map) != removed)
-    expect rank_among(others, places, goal).map(rating => identity(rating.projection))
-      == ranked.filter(map => map != removed)
-  }
-}
-
-fn identity(map: Projection) -> (Kind, Position, (F64, F64)?) {
-  (map.kind, map.center, map.parallels)
+  places = any_places(edit rng, rng.below(5))
+  check_removing_each(any_candidates(edit rng, 8), places, goal, none)
 }
 
 test "a place on the horizon is infinitely distorted" {
@@ -118,33 +110,20 @@ test "a map that doesn't distort a place is never beaten by one that does" (seed
   var rng = random.new(seed)
   for _ in 0..20 {
     place = any_position(edit rng)
-    perfect = perfect_at(edit rng, place) catch _ { continue }
+    perfect = any_perfect_at(edit rng, place) catch _ { continue }
     if perfect.obstacle(place) is not none { continue }
 
-    rivals = Kind.all.map(kind => any_projection(edit rng, kind))
+    rivals = any_of_each_kind(edit rng, 1)
     best = rank_among(rivals + [perfect], [place], goal)[0].projection
     stretch = best.distortion(place)
     expect stretch.max_scale.is_near(1.0, 1e-8) and stretch.min_scale.is_near(1.0, 1e-8)
   }
 }
 
-// It's centered on the place, or has a standard parallel through it.
-fn perfect_at(edit rng: random.Rng, place: Position) -> Projection {
-  if rng.below(2) == 0 { return Projection(Kind.all[rng.below(4)], place) }
-  Projection.conic(any_position(edit rng), place.latitude, any_position(edit rng).latitude)
-}
-
 test "a map never passes an earlier candidate by rounding alone" (seed: u32, goal: Goal) {
-  var rng = random.new(seed), candidates = List<Projection>()
-  places = List.filled_by(1 + rng.below(4), _ => any_position(edit rng))
-
-  // Sharing a latitude makes many of them tie. The longitude says where each was in the list.
-  latitude = any_position(edit rng).latitude.clamp(-89.0, 89.0)
-  for i in 0..12 {
-    candidates.push(Projection(Kind.all[rng.below(4)], Position(F64(i) * 15.0, latitude)))
-  }
-
-  ranked = rank_among(candidates, places, goal)
+  var rng = random.new(seed)
+  places = any_places(edit rng, 1 + rng.below(4))
+  ranked = rank_among(any_on_one_parallel(edit rng), places, goal)
   for i in 1..ranked.size {
     (ahead, behind) = (ranked[i - 1], ranked[i])
     if ahead.projection.center.longitude < behind.projection.center.longitude { continue }
@@ -158,13 +137,9 @@ test "a map never passes an earlier candidate by rounding alone" (seed: u32, goa
 }
 
 test "of two that omit and tear alike, the less distorted comes first" (seed: u32, goal: Goal) {
-  var rng = random.new(seed), places = List<Position>(), candidates = List<Projection>()
-  for _ in 0..4 { places.push(any_position(edit rng)) }
-  for kind in Kind.all {
-    for _ in 0..3 { candidates.push(any_projection(edit rng, kind)) }
-  }
-
-  ranked = rank_among(candidates, places, goal)
+  var rng = random.new(seed)
+  places = any_places(edit rng, 4)
+  ranked = rank_among(any_of_each_kind(edit rng, 3), places, goal)
   for i in 1..ranked.size {
     (ahead, behind) = (ranked[i - 1], ranked[i])
     if (ahead.omitted.size, ahead.tears) < (behind.omitted.size, behind.tears) { continue }

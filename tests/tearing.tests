@@ -1,19 +1,17 @@
 // Maps that draw neighboring places at their opposite edges.
 
-import projections { Favorite, Goal, Kind, Position, Projection, Rating, rank_among }
+import projections { Favorite, Goal, Kind, Position, Projection, rank_among }
 import random
-import ./drawn_favorites { any_contest, any_margin }
 import ./helpers/known_places { fiji, positions_of }
-
-fn names(ratings: [Rating]) -> List<Text> {
-  ratings.map(rating => "{rating.projection.kind.name} {rating.projection.center.longitude}")
-}
+import ./helpers/ranking_generators { any_contest, any_margin }
+import ./helpers/ranking_models { slowly_tears }
+import ./helpers/rating_readers { centers, kinds }
 
 test "a map that tears Fiji ranks below those that don't, even as the favorite" {
   (near, far) = (Position(180.0, -17.5), Position(0.0, -17.5))
   candidates = [Projection(:stereographic, near), Projection(:conic, far), Projection(:conic, near)]
   ranked = rank_among(candidates, fiji(), favorite: each(none, some(Favorite(:conic, 1.0))))
-  expect names(ranked) == ["conic 180", "stereographic 180", "conic 0"]
+  expect kinds(ranked) == [:conic, :stereographic, :conic] and centers(ranked) == [near, near, far]
   expect ranked.map(rating => rating.tears) == [false, false, true]
   expect ranked[0].errors?.overall == 0.000190579 and ranked[2].errors?.overall == 0.000190579
 }
@@ -26,14 +24,14 @@ test "a favorite that tears still passes a rival that tears" {
     Projection(:mercator, far),
   ]
   plain = rank_among(candidates, fiji())
-  expect names(plain) == ["stereographic 180", "conic 0", "mercator 0"]
+  expect kinds(plain) == [:stereographic, :conic, :mercator]
   expect plain.map(rating => rating.tears) == [false, true, true]
   expect plain.filter_map(rating => rating.errors?.overall)
     == [0.000378453, 0.000190579, 0.005434978]
 
-  expect names(rank_among(candidates, fiji(), favorite: Favorite(:mercator, 0.005))) == names(plain)
-  expect names(rank_among(candidates, fiji(), favorite: Favorite(:mercator, 0.01)))
-    == ["stereographic 180", "mercator 0", "conic 0"]
+  expect kinds(rank_among(candidates, fiji(), favorite: Favorite(:mercator, 0.005))) == kinds(plain)
+  expect kinds(rank_among(candidates, fiji(), favorite: Favorite(:mercator, 0.01)))
+    == [:stereographic, :mercator, :conic]
 }
 
 test "a map that tears the places still ranks above one that omits some" {
@@ -42,7 +40,7 @@ test "a map that tears the places still ranks above one that omits some" {
     Projection(:conic, Position(0.0, -17.5)),
   ]
   ranked = rank_among(candidates, fiji())
-  expect names(ranked) == ["conic 0", "orthographic 88"] and ranked[1].omitted.size == 3
+  expect kinds(ranked) == [:conic, :orthographic] and ranked[1].omitted.size == 3
 }
 
 fn tears(kind: Kind, coordinates: [(F64, F64)], middle: F64 = 0.0) -> Bool {
@@ -70,26 +68,6 @@ test "a place on the seam counts on the edge where it's drawn" {
   expect not tears(:mercator, [(350.0, 0.0), (360.0, 0.0)], 180.0)
   expect tears(:mercator, [(350.0, 0.0), (0.0, 0.0)], 180.0)
   expect tears(:mercator, [(0.0, 0.0), (360.0, 0.0)], 180.0)
-}
-
-// The ticket's rule, by sorting. It takes the half of the map from where a place is drawn, and
-// rounds by printing.
-fn slowly_tears(map: Projection, places: [Position]) -> Bool {
-  if map.kind is :stereographic | :orthographic { return false }
-
-  longitudes = places.filter_map(place => {
-    point = map.project(place) catch _ { return none }
-    apart = (place.longitude - map.center.longitude).abs()
-    min(apart, 360.0 - apart).copysign(point.x)
-  })
-
-  in_order = longitudes.sorted()
-  for i in 1..in_order.size {
-    gap = (in_order[i] - in_order[i - 1]).to_fixed(9).to_float() else panic("it's a number")
-    if gap > 180.0 { return true }
-  }
-
-  false
 }
 
 test "a rating says that its map tears exactly when the slow model does" (seed: u32) {

@@ -32,6 +32,10 @@ pub fn any_position(edit rng: random.Rng) -> Position {
   Position(longitude, any_angle(edit rng, special_latitudes, 90.0))
 }
 
+pub fn any_places(edit rng: random.Rng, count: Int) -> List<Position> {
+  List.filled_by(count, _ => any_position(edit rng))
+}
+
 // A position that's often on or near the horizon, the seam or the far point of a map.
 pub fn awkward_position(edit rng: random.Rng, center: Position) -> Position {
   offset = if rng.below(3) == 0 { 0.0 } else { nudge(edit rng) }
@@ -44,6 +48,8 @@ pub fn awkward_position(edit rng: random.Rng, center: Position) -> Position {
     else => any_position(edit rng)
   }
 }
+
+pub fn any_kind(edit rng: random.Rng) -> Kind { Kind.all[rng.below(4)] }
 
 pub fn any_projection(edit rng: random.Rng, kind: Kind) -> Projection {
   loop {
