@@ -1,10 +1,11 @@
 // Areas whose results are known.
 
 import math { pi }
-import projections { AreaOmission, AreaVertex, Kind, Obstacle, Position, Projection, Side }
+import projections { AreaOmission, AreaVertex, Kind, Obstacle, Point, Position, Projection, Side }
 import ./helpers/area_readers { fills, measure, sketch }
 import ./helpers/known_places { positions_of }
 import ./helpers/plain_geometry { halfway }
+import ./helpers/point_checks { check_points }
 
 const triangle = [(0.0, 0.0), (60.0, 0.0), (0.0, 60.0)]
 const polar_square = [(-135.0, -70.0), (-45.0, -70.0), (45.0, -70.0), (135.0, -70.0)]
@@ -14,13 +15,9 @@ fn map_at(kind: Kind, longitude: F64 = 0.0, latitude: F64 = 0.0) -> Projection {
   Projection(kind, Position(longitude, latitude))
 }
 
-// Expects that the vertices, apart from bends, are at points that are given to six decimals.
-fn check_points(ring: [AreaVertex], points: [(F64, F64)]) {
-  corners = ring.filter(vertex => vertex.source != :bend)
-  expect corners.size == points.size
-  for i, (x, y) in points {
-    expect corners[i].point.x.is_near(x, 5e-7) and corners[i].point.y.is_near(y, 5e-7)
-  }
+// The points of a ring, apart from its bends.
+fn corners(ring: [AreaVertex]) -> List<Point> {
+  ring.filter(vertex => vertex.source != :bend).map(vertex => vertex.point)
 }
 
 fn omissions(indexes: [Int], obstacle: Obstacle) -> List<AreaOmission> {
@@ -35,7 +32,7 @@ test "a lake is left out of its land, whichever way each runs and whichever is f
   ]
   area = map.project_area(rings)
   expect sketch(area) == "0.0 0.1 0.2 | 1.0 1.1 1.2"
-  check_points(area.rings[0], [(0.0, 0.0), (0.866025, 0.0), (0.0, 0.866025)])
+  check_points(corners(area.rings[0]), [(0.0, 0.0), (0.866025, 0.0), (0.0, 0.866025)])
 
   for edit ring in rings {
     if each(false, true) { ring.reverse() }
@@ -54,8 +51,8 @@ test "a ring across the seam is two rings" {
   ])
   expect sketch(area) == "seam 0.1 0.2 seam | seam 0.3 0.0 seam"
   east = [(3.141593, 0.178104), (2.967060, 0.175426), (2.967060, -0.175426), (3.141593, -0.178104)]
-  check_points(area.rings[1], east)
-  check_points(area.rings[0], east.reversed().map(((x, y)) => (-x, y)))
+  check_points(corners(area.rings[1]), east)
+  check_points(corners(area.rings[0]), east.reversed().map(((x, y)) => (-x, y)))
   expect fills(map, area, [(175.0, 0.0), (-175.0, 0.0), (0.0, 0.0)]) == [true, true, false]
 }
 
@@ -65,7 +62,8 @@ test "a ring around a pole is closed along the bottom of Mercator" {
   map = map_at(:mercator)
   area = map.project_area([positions_of(polar_square)])
   expect sketch(area) == "seam 0.0 0.1 0.2 0.3 seam edge"
-  check_points(area.rings[0].filter(vertex => vertex.source is :cut(_) | :map_edge), [
+  on_edge = area.rings[0].filter(vertex => vertex.source is :cut(_) | :map_edge)
+  check_points(corners(on_edge), [
     (-3.141593, -2.066566),
     (3.141593, -2.066566),
     (3.141593, -11.649129),
@@ -87,7 +85,7 @@ test "a ring around the stereographic's far point is filled out to the map's edg
   map = map_at(:stereographic, 0.0, 90.0)
   area = map.project_area([positions_of(polar_square)])
   expect sketch(area) == "0.0 0.1 0.2 0.3 | edge"
-  check_points(area.rings[0][..1], [(-8.020404, 8.020404)])
+  check_points(corners(area.rings[0][..1]), [(-8.020404, 8.020404)])
   expect area.rings[1].all(vertex => vertex.point.x.hypot(vertex.point.y).is_near(229183.1, 0.05))
   expect fills(map, area, [(0.0, -85.0), (0.0, 0.0)]) == [true, false]
   expect sketch(map.project_area([positions_of(polar_square)], side: :outside)) == "0.0 0.1 0.2 0.3"
@@ -134,7 +132,7 @@ test "a time zone is filled, even where none of its positions is visible" {
   flat = map_at(:mercator).project_area([zone])
   expect flat.rings.size == 1 and flat.omitted == omissions([0, 1, 2, 3], :singularity)
   (west, east, top) = (1.047198, 2.094395, 11.649129)
-  check_points(flat.rings[0], [(west, -top), (west, top), (east, top), (east, -top)])
+  check_points(corners(flat.rings[0]), [(west, -top), (west, top), (east, top), (east, -top)])
 
   globe = map_at(:orthographic)
   area = globe.project_area([zone])

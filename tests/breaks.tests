@@ -2,6 +2,7 @@ import math { pi }
 import projections { Kind, Line, Omission, Point, Position, Projection, Vertex }
 import ./helpers/known_places { positions_of }
 import ./helpers/plain_geometry { gap, is_within }
+import ./helpers/point_checks { check_points }
 
 fn draw(kind: Kind, coordinates: [(F64, F64)]) -> Line {
   Projection(kind, Position(0.0, 0.0)).project_line(positions_of(coordinates))
@@ -102,19 +103,14 @@ test "longitudes are compared as their positions hold them, whatever the map's c
   expect map.project_line([south, Position(each(0.0, -0.0, 360.0, -360.0), 90.0)]) succeeds
 }
 
-// Expects that a piece runs between two points, which are given to six decimals.
-fn check_ends(piece: [Vertex], start: (F64, F64), end: (F64, F64)) {
-  for (vertex, (x, y)) in [(piece[0], start), (piece[piece.size - 1], end)] {
-    expect vertex.point.x.is_near(x, 5e-7) and vertex.point.y.is_near(y, 5e-7)
-  }
-}
+fn ends(piece: [Vertex]) -> List<Point> { [piece[0].point, piece[piece.size - 1].point] }
 
 test "the box around the world is the two edges of a Mercator map" {
   box = [(-180.0, -90.0), (180.0, -90.0), (180.0, 90.0), (-180.0, 90.0), (-180.0, -90.0)]
   line = draw(:mercator, box)
   expect outline(line) == "singularity singularity | singularity singularity"
-  check_ends(line.pieces[0], (3.141593, -11.649129), (3.141593, 11.649129))
-  check_ends(line.pieces[1], (-3.141593, 11.649129), (-3.141593, -11.649129))
+  check_points(ends(line.pieces[0]), [(3.141593, -11.649129), (3.141593, 11.649129)])
+  check_points(ends(line.pieces[1]), [(-3.141593, 11.649129), (-3.141593, -11.649129)])
   expect line.omitted == List.filled_by(5, index => Omission { index, obstacle: :singularity })
 }
 
@@ -122,7 +118,7 @@ test "an edge from pole to pole follows its meridian, even from just short of a 
   (south, longitude) = each((-90.0, 30.0), (-89.9999999, 390.0))
   line = draw(:orthographic, [(30.0, south), (longitude, 90.0)])
   expect outline(line) == "0 1"
-  check_ends(line.pieces[0], (0.0, -1.0), (0.0, 1.0))
+  check_points(ends(line.pieces[0]), [(0.0, -1.0), (0.0, 1.0)])
   expect is_within([line.pieces[0].map(vertex => vertex.point)], Point { x: 0.5, y: 0.0 }, 0.001)
 }
 
@@ -130,15 +126,15 @@ test "a meridian behind the globe leaves only its two poles" {
   line = draw(:orthographic, [(120.0, -90.0), (120.0, 90.0)])
   expect outline(line) == "0 | 1" and line.omitted.is_empty()
   expect line.pieces.map(piece => piece.size) == [1, 1]
-  check_ends(line.pieces[0], (0.0, -1.0), (0.0, -1.0))
-  check_ends(line.pieces[1], (0.0, 1.0), (0.0, 1.0))
+  check_points(ends(line.pieces[0]), [(0.0, -1.0), (0.0, -1.0)])
+  check_points(ends(line.pieces[1]), [(0.0, 1.0), (0.0, 1.0)])
 }
 
 test "a meridian stops at the horizon" {
   map = Projection(:orthographic, Position(0.0, 45.0))
   line = map.project_line([Position(0.0, 90.0), Position(0.0, -90.0)])
   expect outline(line) == "0 horizon"
-  check_ends(line.pieces[0], (0.0, 0.707107), (0.0, -1.0))
+  check_points(ends(line.pieces[0]), [(0.0, 0.707107), (0.0, -1.0)])
   expect line.omitted == [Omission { index: 1, obstacle: :hidden_side }]
 }
 

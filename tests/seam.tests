@@ -5,13 +5,14 @@ import random
 import ./helpers/area_readers { fills, sketch }
 import ./helpers/generators { any_position, between }
 import ./helpers/known_places { positions_of }
+import ./helpers/point_checks { check_points }
 
 test "longitude 360 is on the east edge of a map that's centered on 180, and 0 is on the west" {
   map = Projection(:mercator, Position(180.0, 0.0))
   (longitude, x) = each((360.0, 3.141593), (0.0, -3.141593))
   position = Position(longitude, 10.0)
   point = map.project(position)
-  expect point.x.is_near(x, 5e-7) and point.y.is_near(0.175426, 5e-7)
+  check_points([point], [(x, 0.175426)])
   expect position.longitude == 0.0 and map.invert(point).longitude == 0.0
 }
 
@@ -123,6 +124,5 @@ test "a fitted center counts as given just as it reads" {
   expect map.center == Position(-90.0, 0.0)
 
   (longitude, x) = each((90.0, 3.141593), (-270.0, -3.141593))
-  point = map.project(Position(longitude, 10.0))
-  expect point.x.is_near(x, 5e-7) and point.y.is_near(0.175426, 5e-7)
+  check_points([map.project(Position(longitude, 10.0))], [(x, 0.175426)])
 }
