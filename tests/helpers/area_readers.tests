@@ -2,6 +2,7 @@
 
 import projections { Area, AreaVertex, Point, Projection }
 import ./known_places { positions_of }
+import ./plain_geometry { gap }
 
 // The even-odd rule, by a ray that runs east from the point.
 pub fn is_filled(area: Area, point: Point) -> Bool {
@@ -35,6 +36,16 @@ pub fn measure(ring: [AreaVertex]) -> F64 {
   }
 
   twice.abs() / 2.0
+}
+
+pub fn length_along_the_edge(ring: [AreaVertex]) -> F64 {
+  var length = 0.0
+  for i, from in ring {
+    to = ring[(i + 1) % ring.size]
+    if from.source == :map_edge or to.source == :map_edge { length += gap(from.point, to.point) }
+  }
+
+  length
 }
 
 // Lists each ring's vertices, as in "seam 0.3 0.0 seam edge | 1.0". Bends are left out, and "edge"
