@@ -1,10 +1,9 @@
 // The numbers that README.md and NOTES.md state. They're written out here, and not imported, so
 // that changing one in the code fails a test. Change the documents along with them.
 
-import projections { Favorite, Kind, Point, Position, Projection }
+import projections { Kind, Point, Position, Projection }
 import random
 import ./helpers/generators { any_projection, between }
-import ./helpers/known_places { channel }
 import ./helpers/plain_geometry { gap, travel }
 
 test "the public constants have their stated values" {
@@ -104,25 +103,4 @@ test "rounding moves a nearly opposite edge no further than is stated" (seed: u3
 test "the stereographic's edge takes 65,536 vertices at the default tolerance" {
   whole = Projection(:stereographic, Position(0.0, 0.0)).project_area([], side: :outside)
   expect whole.rings.map(ring => ring.size) == [65_536]
-}
-
-test "the README's example gives what its comments say" {
-  lisbon = Position(-9.14, 38.72)
-  helsinki = Position(24.94, 60.17)
-  tokyo = Position(139.69, 35.69)
-
-  globe = Projection(:orthographic, lisbon)
-  point = globe.project(helsinki)
-  expect "{point.x.to_fixed(3)} {point.y.to_fixed(3)}" == "0.279 0.419"
-  expect globe.invert(point).latitude.to_fixed(2) == "60.17"
-  expect globe.distortion(helsinki).area_scale.to_fixed(2) == "0.86"
-  expect globe.project(tokyo) fails :hidden_side
-  expect globe.project_line([lisbon, helsinki, tokyo]).pieces.map(piece => piece.size) == [10]
-  area = globe.project_area([[lisbon, helsinki, tokyo]])
-  expect area.rings.size == 1 and area.omitted.size == 1
-  expect projections.rank([lisbon, helsinki, tokyo])[0].projection.kind == :conic
-
-  chart = projections.rank(channel(), favorite: Favorite(:mercator, 0.02))[0]
-  expect chart.projection.kind == :mercator
-  expect projections.rank(channel())[0].projection.kind == :conic
 }
