@@ -11,7 +11,7 @@
 8. A ranking has each candidate once, and adding or removing one never changes the order of the others.
 9. No map, not even my favorite, ranks above one that omits fewer places, and none that tears them ranks above one that omits as many and doesn't.
 10. A favorite changes no rating. The maps of its kind keep the order that they have without it, and so do all the rest.
-11. Naming a favorite, or widening its margin, never moves a map of that kind down. It passes each rival that it's within the margin of, however far behind the winner it is, unless rule 9 forbids that.
+11. Naming a favorite, or widening its margin, never moves a map of that kind down. It passes each map of another kind that it's within the margin of, however far behind the winner it is, unless rule 9 forbids that.
 12. No Mercator has a lower overall error for my places than the fitted one, short of the limit at the poles.
 
 ## Other rules
